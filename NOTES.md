@@ -1,0 +1,16 @@
+# Notes
+
+## Open questions about the spec
+- **What does "the crew that already covered most of it" mean?** Here a crew covers the squares of the zones that it was given, whether or not it has finished them. The crew with the most squares of the new zone gets it, even with less than half. Finished squares only break a tie. The other reading is "finished the most squares".
+- **What if that crew lacks the training for a hazard in the zone?** It still gets the zone, but not the hazard. That stays with the trained crew that had it, or else waits with no crew, where the manager and the landowner can see it.
+- **Does joining an approved zone to an unapproved one destroy the approval?** No. The joined zone isn't approved, and the inspection doesn't stand for it. But each square remembers its approval, so the inspection stands again if those squares become a zone of their own.
+- **Who inspects?** The spec doesn't say. The manager and people with the role `inspector` do. The landowner only looks.
+
+## Rules that must always hold
+1. Every square belongs to exactly one zone.
+2. Each zone is one connected patch. Squares that only meet at a corner aren't connected.
+3. A redrawn zone counts as approved only if all its squares were approved.
+4. A hazard is never handed to, or left with, a crew that lacks the training for it.
+5. A redrawn zone goes to the crew that already covered most of it.
+6. A redraw loses no report and no finished work. Each report is in the zone that has its square.
+7. The landowner is never shown a square as cleared while litter or a hazard is open on it.
