@@ -1,0 +1,66 @@
+// Who is calling, and which rows they may reach. Everyone who is signed in may read about the
+// cleanup, so the roles only differ in what they may change.
+
+import json { Json }
+import keys
+import sql { Row }
+import server/auth
+import server/http { SignedIn, Staff }
+import server/row_ids
+import server/tables
+
+// ## Callers
+
+// In order of rank, since the library knows a role by its number.
+pub type Role = landowner | lead | inspector | manager
+pub Role is Json
+pub Role is Row
+
+pub type Viewer = SignedIn<Text>
+pub type Manager = Staff<Text>
+
+// The first migration adds this account, which is a manager's.
+const admin_id: Str = "1"
+
+data TokenOwner is Row { id: Int, role: Role }
+
+// The first manager's token is a setting. Every other is stored, as its hash.
+pub fn sign_in(request: http.SignInRequest, admin_token: keys.Key) -> auth.SignIn<Text> {
+  proof = auth.verify_key("ADMIN_TOKEN", request.bearer(), admin_token) catch e {
+    return auth.key_unavailable(e)
+  }
+
+  if proof is not none {
+    return auth.by_proof_lookup(proof, _ => :found(copy admin_id, Int(Role.manager)))
+  }
+
+  auth.by_hash(request.bearer(), hash => {
+    owner = Accounts.whole().find_by_token<TokenOwner>("token_hash", hash) else return :unknown
+    :found("{owner.id}", Int(owner.role))
+  })
+}
+
+// ## Tables
+
+pub type Accounts {}
+
+Accounts is tables.OfMember {
+  name = "account"
+  member_column = "id"
+}
+
+pub fn accounts(manager: Manager) -> sql.Writable<Accounts, sql.Everyone> {
+  Accounts.whole().for_staff(manager)
+}
+
+pub type Crews {}
+Crews is tables.Shared { name = "crew" }
+
+pub Crews is row_ids.Table {
+  Key = Int
+  fn column() -> row_ids.Column { Crews.whole().ids_in("id") }
+}
+
+pub fn crews() -> sql.Rows<Crews> { Crews.rows().read_only() }
+
+pub fn crews_to_add(_: Manager) -> sql.Writable<Crews, sql.Everyone> { Crews.rows() }

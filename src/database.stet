@@ -1,0 +1,34 @@
+// The tables. `stet test` checks every statement in the program against them.
+import server/db
+import server/idempotency_sql
+
+pub type Migrations {}
+
+// At startup the server runs any of these that it hasn't run before. To change a table, add a step
+// at the end, and never edit one that has run. For a rule that spans rows, such as a total, add a
+// step from server/db_rules (`stet doc SQL-RULES.checked`).
+pub Migrations is db.Schema {
+  steps = [
+    // Another app has another id, so neither starts on the other's database. Only change it if you
+    // copy this project to begin a new app.
+    db.app_id("76e974b652949eb7"),
+    idempotency_sql.create_table,
+    db.step(
+      "create_crew",
+      "create table crew (id bigserial primary key, name text not null unique)",
+    ),
+    db.step(
+      "create_account",
+      """
+        create table account (
+          id bigserial primary key,
+          name text not null,
+          role text not null,
+          crew_id bigint references crew,
+          token_hash bytea unique,
+          constraint only_leads_have_crews check ((role = 'lead') = (crew_id is not null)));
+        insert into account (name, role) values ('admin', 'manager')
+        """,
+    ),
+  ]
+}

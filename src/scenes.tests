@@ -1,0 +1,39 @@
+// Helpers for tests that run the real server beside an empty database.
+import json
+import keys { FakeKeys }
+import server/db { Schema }
+import server/scenarios { Reply, TestClient, as_user }
+import server/test_db
+import ./database
+import ./main
+
+const admin_token: Str = "the first manager's token for tests"
+
+// The test database accepts any client, so its password is empty.
+pub fn server_keys() -> FakeKeys {
+  FakeKeys.with_keys([("DATABASE_URL", "".bytes), ("ADMIN_TOKEN", admin_token.bytes)])
+}
+
+pub fn with_server(scene: fn()) { test_db.run(main.main, database.Migrations.steps, scene) }
+
+fn with_token(name: Str, token: Str) -> TestClient {
+  as_user(name).with_header("authorization", "Bearer {token}")
+}
+
+pub fn manager() -> TestClient { with_token("manager", admin_token) }
+
+pub fn add_person(name: Str, role: Str, crew_id: Int? = none) -> TestClient {
+  body = json.object().put("name", name).put("role", role).put("crew_id", crew_id).finish()
+  id = manager().post("/accounts", body).int_at("id")
+  with_token(name, manager().post("/accounts/{id}/token", "").text_at("token"))
+}
+
+pub data Crew { id: Int, lead: TestClient }
+
+pub fn hire_crew(name: Str) -> Crew {
+  id = manager().post("/crews", json.object().put("name", name).finish()).int_at("id")
+  Crew { id, lead: add_person("{name} lead", "lead", id) }
+}
+
+// The status and the code of a refusal, as in "409 name_taken".
+pub fn refusal(reply: Reply) -> Text { "{reply.status()} {reply.text_at("code")}" }
