@@ -1,0 +1,92 @@
+// The site's squares, and the connected patches that zones are made of.
+import json { Json }
+import sql { Row }
+
+pub const max_side = 200
+
+pub type Side = Int where 1 <= it <= max_side
+pub type Coordinate = Int where 0 <= it < max_side
+
+// Squares are counted from the site's top left corner.
+pub data Square { x: Coordinate, y: Coordinate }
+pub Square is Json
+pub Square is Row
+
+// Two squares touch if they share a side. A corner isn't enough.
+pub spec fn touch(a: Square, b: Square) -> Bool { (a.x - b.x).abs() + (a.y - b.y).abs() == 1 }
+
+fn Square.neighbors(self) -> List<Square> {
+  claim every other: Square { result.has(other) == touch(self, other) }
+
+  var found = List<Square>()
+  if @x > 0 { found.push(Square { x: @x - 1, y: @y }) }
+  if @y > 0 { found.push(Square { x: @x, y: @y - 1 }) }
+  if @x + 1 < max_side { found.push(Square { x: @x + 1, y: @y }) }
+  if @y + 1 < max_side { found.push(Square { x: @x, y: @y + 1 }) }
+  found
+}
+
+// Each square after the first touches an earlier one, so there's a walk from any to the first.
+pub spec fn is_connected(squares: [Square]) -> Bool {
+  every i in 1..squares.size {
+    any j in 0..i { touch(squares[j], squares[i]) }
+  }
+}
+
+pub type Patch { pub readonly squares: List<Square> }
+  claim @squares.size > 0 and is_connected(@squares)
+
+// Returns all that can be walked to from `start`, without stepping off `ground`.
+pub fn patch_around(start: Square, ground: Set<Square>) -> Patch {
+  require ground.has(start)
+
+  claim result.squares.has(start)
+  claim every square in result.squares { ground.has(square) }
+  claim every inside in result.squares {
+    every next: Square {
+      if ground.has(next) and touch(inside, next) { result.squares.has(next) }
+    }
+  }
+
+  var squares: List<Square> = [start], seen = Set.of([start]), done = 0
+  while done < squares.size {
+    invariant 0 <= done <= squares.size and squares.has(start) and is_connected(squares)
+    invariant every square: Square { seen.has(square) == squares.has(square) }
+    invariant every square in squares { ground.has(square) }
+    invariant every i in 0..done {
+      every next: Square {
+        if ground.has(next) and touch(squares[i], next) { seen.has(next) }
+      }
+    }
+
+    spec earlier = squares
+    around = squares[done].neighbors()
+    for at, next in around {
+      invariant squares.size >= earlier.size and squares[..earlier.size] == earlier
+      invariant every tried in around[..at] {
+        if ground.has(tried) { seen.has(tried) }
+      }
+
+      if ground.has(next) and seen.add(next) { squares.push(next) }
+    }
+
+    done += 1
+  }
+
+  Patch { squares }
+}
+
+// A rectangle of squares, whose top left one is at x and y.
+pub data Area { x: Coordinate, y: Coordinate, width: Side = 1, height: Side = 1 }
+  where x + width <= max_side and y + height <= max_side
+
+pub Area is Json
+
+pub fn Area.squares(self) -> List<Square> {
+  var squares = List<Square>()
+  for y in @y..@y + @height {
+    for x in @x..@x + @width { squares.push(Square { x, y }) }
+  }
+
+  squares
+}

@@ -1,0 +1,33 @@
+// The squares that are marked with # in a picture, whose rows are separated by spaces.
+fn drawn(picture: Str) -> Set<Square> {
+  var squares = Set<Square>()
+  for y, line in picture.words().list() {
+    for x, mark in line.bytes {
+      if mark == '#' { squares.add(Square { x, y }) }
+    }
+  }
+
+  squares
+}
+
+fn reached(picture: Str) -> Set<Square> {
+  Set.of(patch_around(Square { x: 0, y: 0 }, drawn(picture)).squares)
+}
+
+expect reached("#") == drawn("#")
+expect reached("#. .#") == drawn("#")
+expect reached("#.# #.#") == drawn("# #")
+expect reached("### #.# ###") == drawn("### #.# ###")
+expect reached("#.### #.#.# #...# #####") == drawn("#.### #.#.# #...# #####")
+
+test "an area lists its squares" {
+  expect Set.of(Area { x: 1, y: 1, width: 3, height: 2 }.squares()) == drawn(".... .### .###")
+}
+
+test "the largest site is one patch, and its edges don't wrap around" {
+  site = Area { x: 0, y: 0, width: max_side, height: max_side }.squares()
+  expect patch_around(site[0], Set.of(site)).squares.size == max_side * max_side
+
+  edges = site.filter(square => square.x == 0 or square.x == max_side - 1)
+  expect patch_around(site[0], Set.of(edges)).squares.size == max_side
+}
