@@ -5,7 +5,9 @@ import json { Json }
 import keys
 import sql { Row }
 import server/auth
+import server/db { Tx }
 import server/http { SignedIn, Staff }
+import server/row
 import server/row_ids
 import server/tables
 
@@ -40,6 +42,21 @@ pub fn sign_in(request: http.SignInRequest, admin_token: keys.Key) -> auth.SignI
   })
 }
 
+// ## Turns
+// The cleanup's tables can only be written through a Turn, which one transaction has at a time.
+// Take it before reading what the change depends on. Serializable transactions would do too, but a
+// redraw reads so much that busy crews could make it start over without end.
+
+pub check Turn {}
+
+type Turns {}
+Turns is tables.Shared { name = "turn" }
+
+pub fn take_turn(edit tx: Tx) -> Turn {
+  _ = row.required(tx.one<Int>("select id from {Turns.rows()} for update"))
+  Turn {}
+}
+
 // ## Tables
 
 pub type Accounts {}
@@ -64,3 +81,33 @@ pub Crews is row_ids.Table {
 pub fn crews() -> sql.Rows<Crews> { Crews.rows().read_only() }
 
 pub fn crews_to_add(_: Manager) -> sql.Writable<Crews, sql.Everyone> { Crews.rows() }
+
+pub type Sites {}
+Sites is tables.Shared { name = "site" }
+
+pub fn site() -> sql.Rows<Sites> { Sites.rows().read_only() }
+
+pub fn Turn.site(self) -> sql.Writable<Sites, sql.Everyone> { Sites.rows() }
+
+pub type Zones {}
+Zones is tables.Shared { name = "zone" }
+
+pub Zones is row_ids.Table {
+  Key = Int
+  fn column() -> row_ids.Column { Zones.whole().ids_in("id") }
+}
+
+pub fn zones() -> sql.Rows<Zones> { Zones.rows().read_only() }
+
+pub fn Turn.zones(self) -> sql.Writable<Zones, sql.Everyone> { Zones.rows() }
+
+pub type Squares {}
+
+Squares is tables.Shared {
+  name = "square"
+  fixed = ["x", "y"]
+}
+
+pub fn squares() -> sql.Rows<Squares> { Squares.rows().read_only() }
+
+pub fn Turn.squares(self) -> sql.Writable<Squares, sql.Everyone> { Squares.rows() }

@@ -37,3 +37,13 @@ pub fn check_exists(edit tx: Tx, id: Int) {
   found = tx.one<Int>("select id from {access.crews()} where id = {id}")
   error.check(found is not none, "There's no crew {id}.", code: "no_such_crew")
 }
+
+// A body that names a crew, or null for none. The field can't be left out.
+pub data Choice { crew_id: Int?? }
+pub Choice is Json
+
+pub fn Choice.checked(self, edit tx: Tx) -> Int? {
+  crew_id = error.check_field("crew_id", @crew_id, "is needed, and may be null")
+  if crew_id is some(id) { check_exists(edit tx, id) }
+  crew_id
+}

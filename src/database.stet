@@ -30,5 +30,26 @@ pub Migrations is db.Schema {
         insert into account (name, role) values ('admin', 'manager')
         """,
     ),
+    db.step("create_turn", "create table turn (id int primary key); insert into turn values (1)"),
+    db.step(
+      "create_site",
+      """
+        create table site (
+          id int primary key default 1 check (id = 1),
+          name text not null,
+          width int not null,
+          height int not null);
+        create table zone (
+          id bigserial primary key,
+          name text not null,
+          crew_id bigint references crew);
+        create table square (
+          x int not null,
+          y int not null,
+          zone_id bigint not null references zone,
+          primary key (x, y));
+        create index square_by_zone on square (zone_id)
+        """,
+    ),
   ]
 }

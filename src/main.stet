@@ -12,10 +12,14 @@ import ./access { Role }
 import ./accounts
 import ./crews
 import ./database
+import ./site
+import ./zones
 
 fn add_routes(edit router: http.Router<Text>) {
   accounts.add_routes(edit router)
   crews.add_routes(edit router)
+  site.add_routes(edit router)
+  zones.add_routes(edit router)
   router.health("/healthz", () => true)
 }
 
@@ -34,9 +38,9 @@ pub fn main() {
   // Check the settings first, since a migration can't be undone.
   http_config.validate(host)
 
-  // Transactions behave as if they ran one at a time, across all copies of the server. So what a
-  // handler has checked is still true when it commits.
-  var opened = db.open_from_settings(db.all_serializable())
+  // Changes to the cleanup take turns, across all copies of the server (`access.take_turn`). So
+  // what a handler has checked is still true when it commits.
+  var opened = db.open_from_settings(db.all_read_committed())
   opened.migrate<database.Migrations>()
 
   // Up to four cores serve requests. They share what's created above, and the database's

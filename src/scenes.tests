@@ -37,3 +37,14 @@ pub fn hire_crew(name: Str) -> Crew {
 
 // The status and the code of a refusal, as in "409 name_taken".
 pub fn refusal(reply: Reply) -> Text { "{reply.status()} {reply.text_at("code")}" }
+
+// Returns the site's one zone.
+pub fn lay_out(width: Int, height: Int) -> Int {
+  body = json.object().put("name", "Meadow").put("width", width).put("height", height).finish()
+  manager().post("/site", body).int_at("id")
+}
+
+pub fn give_zone(zone: Int, crew: Crew) {
+  body = json.object().put("crew_id", crew.id).finish()
+  expect manager().put("/zones/{zone}/crew", body).status() == 200
+}

@@ -1,0 +1,54 @@
+// The routes for the site as a whole.
+import error
+import json { Json }
+import sql { Row }
+import server/db { Tx }
+import server/http { Created }
+import server/verbs { Verbs }
+import ./access { Manager, Viewer }
+import ./grid { Area, Side }
+import ./inputs { Name }
+import ./zones { Zone }
+
+pub fn add_routes(edit router: http.Router<Text>) {
+  router.change("POST /site", lay_out_site)
+  router.query("GET /site", show_site)
+}
+
+pub data Site is Row { name: Text, width: Side, height: Side }
+
+pub fn load(edit tx: Tx) -> Site {
+  tx.one<Site>("select name, width, height from {access.site()}")
+    else fail error.not_found("The site hasn't been laid out yet.")
+}
+
+data NewSite is Json, Row { name: Name, width: Side, height: Side }
+
+// The site starts as one zone, so that no square is ever without one.
+fn lay_out_site(_: Manager, edit tx: Tx, new: NewSite) -> Created<Zone> {
+  turn = access.take_turn(edit tx)
+  if tx.one<Text>("select name from {access.site()}") is not none {
+    fail error.conflict("The site has already been laid out.", code: "site_exists")
+  }
+
+  tx.insert(turn.site(), new)
+  id = zones.add(edit tx, turn, new.name, none)
+  squares = Area { x: 0, y: 0, width: new.width, height: new.height }.squares()
+  tx.execute("""
+    insert into {turn.squares()} (x, y, zone_id)
+    select x, y, {id} from unnest({squares.map(at => Int(at.x))}::int[], {squares.map(at => Int(at.y))}::int[]) as new (x, y)
+    """)
+
+  Created(zones.load(edit tx, id))
+}
+
+// `zone_ids[y][x]` is the zone that has that square.
+data SiteMap is Json { name: Text, width: Int, height: Int, zone_ids: List<List<Int>> }
+
+fn show_site(_: Viewer, edit tx: Tx) -> SiteMap {
+  site = load(edit tx)
+  zone_ids = tx.all<List<Int>>(
+    "select array_agg(zone_id order by x) from {access.squares()} group by y order by y"
+  )
+  SiteMap { name: site.name, width: site.width, height: site.height, zone_ids }
+}

@@ -1,0 +1,78 @@
+// The routes for zones. A zone never changes its shape: a redraw replaces it with new ones.
+import error
+import json { Json }
+import sql { Row }
+import server/db { Tx }
+import server/http
+import server/row
+import server/row_ids { Id }
+import server/verbs { Verbs }
+import ./access { Manager, Turn, Viewer, Zones }
+import ./crews
+import ./plots { Plot }
+
+pub fn add_routes(edit router: http.Router<Text>) {
+  router.query("GET /zones", list_zones)
+  router.query("GET /zones/:id", show_zone)
+  router.query("GET /zones/:id/squares", list_squares)
+  router.change("PUT /zones/:id/crew", set_crew)
+}
+
+pub data ZoneRow is Row { id: Id<Zones>, name: Text, crew_id: Int? }
+
+pub fn find(edit tx: Tx, id: Int) -> ZoneRow {
+  tx.find<ZoneRow>(access.zones(), id) else fail error.new(
+    404,
+    "There's no zone {id}. It may have been redrawn.",
+    code: "no_such_zone",
+  )
+}
+
+// Returns the new zone's id. The caller has to give it its squares.
+pub fn add(edit tx: Tx, turn: Turn, name: Str, crew_id: Int?) -> Int {
+  row.required(
+    tx.execute_one<Int>(
+      "insert into {turn.zones()} (name, crew_id) values ({name}, {crew_id}) returning id"
+    )
+  )
+}
+
+pub fn plots_in(edit tx: Tx, zone_ids: [Int]) -> List<Plot> {
+  tx.all<Plot>("select * from {access.squares()} where zone_id = any({zone_ids}) order by y, x")
+}
+
+pub data Zone { id: Id<Zones>, name: Text, crew_id: Int?, squares: Int }
+pub Zone is Json { writes_null = true }
+
+fn summarize(zone: ZoneRow, its_plots: [Plot]) -> Zone {
+  Zone { id: zone.id, name: zone.name, crew_id: zone.crew_id, squares: its_plots.size }
+}
+
+pub fn load(edit tx: Tx, id: Int) -> Zone { summarize(find(edit tx, id), plots_in(edit tx, [id])) }
+
+pub fn load_all(edit tx: Tx) -> List<Zone> {
+  by_zone = tx.all<Plot>("select * from {access.squares()}").group_by(plot => plot.zone_id)
+  tx.all<ZoneRow>("select * from {access.zones()} order by id")
+    .map(zone => summarize(zone, by_zone.get(zone.id.value) else panic("every zone has a square")))
+}
+
+// These lists have no pages, since the grid limits them, and half of a map is of little use.
+data All<T> { items: List<T> }
+All<T: Json> is Json
+
+fn list_zones(_: Viewer, edit tx: Tx) -> All<Zone> { All { items: load_all(edit tx) } }
+
+fn show_zone(_: Viewer, edit tx: Tx, id: Int) -> Zone { load(edit tx, id) }
+
+fn list_squares(_: Viewer, edit tx: Tx, id: Int) -> All<Plot> {
+  _ = find(edit tx, id)
+  All { items: plots_in(edit tx, [id]) }
+}
+
+fn set_crew(_: Manager, edit tx: Tx, id: Int, choice: crews.Choice) -> Zone {
+  turn = access.take_turn(edit tx)
+  _ = find(edit tx, id)
+  crew_id = choice.checked(edit tx)
+  tx.must_change("update {turn.zones()} set crew_id = {crew_id} where id = {id}")
+  load(edit tx, id)
+}
