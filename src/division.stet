@@ -1,0 +1,109 @@
+// Divides the ground of some old zones among new ones, or says why that can't be done.
+import ./grid { Area, Patch, Square }
+
+// A new zone is drawn as some areas, or it takes all that the others leave.
+pub type Outline = areas(List<Area>) | rest
+
+// A zone is named by its position among the outlines.
+pub type Flaw =
+  | outside(Square)
+  | drawn_twice(Square)
+  | left_out(Square)
+  | empty(Int)
+  | in_pieces(Int, Square)  // The square is cut off from the zone's first one.
+
+pub fn divide(ground: Set<Square>, outlines: [Outline]) -> List<Patch> {
+  claim if succeeds { result.size == outlines.size }
+
+  // Each square of the ground is in exactly one new zone, and no other square is in any.
+  claim if succeeds {
+    every square: Square {
+      result.count(patch => patch.squares.has(square)) == if ground.has(square) { 1 } else { 0 }
+    }
+  }
+
+  shares = share_out(ground, outlines)
+  var patches = List<Patch>()
+  for zone, share in shares {
+    invariant patches.size == zone
+    invariant every square: Square {
+      patches.count(patch => patch.squares.has(square))
+        == shares[..zone].count(earlier => earlier.has(square))
+    }
+
+    patches.push(as_patch(zone, share))
+  }
+
+  patches
+}
+
+fn share_out(ground: Set<Square>, outlines: [Outline]) -> List<Set<Square>> {
+  claim if succeeds { result.size == outlines.size }
+  claim if succeeds {
+    every square: Square {
+      result.count(share => share.has(square)) == if ground.has(square) { 1 } else { 0 }
+    }
+  }
+
+  var free = copy ground, shares = List<Set<Square>>()
+  for zone, outline in outlines {
+    invariant shares.size == zone
+    invariant every square: Square {
+      if free.has(square) { ground.has(square) }
+    }
+
+    invariant every square: Square {
+      shares.count(share => share.has(square))
+        == if ground.has(square) and not free.has(square) { 1 } else { 0 }
+    }
+
+    shares.push(match outline {
+      :areas(areas) => take_areas(edit free, ground, areas)
+      :rest => Set<Square>()
+    })
+  }
+
+  if free.is_empty() { return shares }
+
+  // If two zones ask for the rest, the second is left empty.
+  taker = outlines.find_where(outline => outline is :rest) else fail Flaw.left_out(free.key_at(0))
+  shares[taker].add_all(free)
+  shares
+}
+
+// This stops at the first square that isn't free, so the ground's size limits its work, however
+// many large areas it's sent.
+fn take_areas(edit free: Set<Square>, ground: Set<Square>, areas: [Area]) -> Set<Square> {
+  claim if succeeds {
+    every square: Square {
+      (old free).has(square) == (free.has(square) or result.has(square))
+        and not (free.has(square) and result.has(square))
+    }
+  }
+
+  var taken = Set<Square>()
+  for area in areas {
+    for square in area.squares() {
+      if not ground.has(square) { fail Flaw.outside(square) }
+      if not free.swap_remove(square) { fail Flaw.drawn_twice(square) }
+      taken.add(square)
+    }
+  }
+
+  taken
+}
+
+fn as_patch(zone: Int, share: Set<Square>) -> Patch {
+  claim if succeeds {
+    every square: Square { result.squares.has(square) == share.has(square) }
+  }
+
+  if share.is_empty() { fail Flaw.empty(zone) }
+  patch = grid.patch_around(share.key_at(0), share)
+  reached = Set.of(patch.squares)
+  for square in share {
+    if not reached.has(square) { fail Flaw.in_pieces(zone, square) }
+  }
+
+  patch
+}
