@@ -12,6 +12,7 @@ import ./access { Role }
 import ./accounts
 import ./crews
 import ./database
+import ./redraws
 import ./site
 import ./zones
 
@@ -20,6 +21,7 @@ fn add_routes(edit router: http.Router<Text>) {
   crews.add_routes(edit router)
   site.add_routes(edit router)
   zones.add_routes(edit router)
+  redraws.add_routes(edit router)
   router.health("/healthz", () => true)
 }
 
@@ -33,7 +35,8 @@ pub fn main() {
     fail config.invalid("ADMIN_TOKEN", "it's under 16 bytes, so it could be guessed")
   }
 
-  http_config = http.Config { max_body: 65_536, staff_role: Int(Role.manager) }
+  // A request may have to look at every square of the site.
+  http_config = http.Config { max_body: 65_536, cpu: 5s, staff_role: Int(Role.manager) }
 
   // Check the settings first, since a migration can't be undone.
   http_config.validate(host)

@@ -48,3 +48,17 @@ pub fn give_zone(zone: Int, crew: Crew) {
   body = json.object().put("crew_id", crew.id).finish()
   expect manager().put("/zones/{zone}/crew", body).status() == 200
 }
+
+// Splits some whole columns off a zone, and returns them and then the rest.
+pub fn split_columns(zone: Int, x: Int, width: Int, height: Int) -> (Int, Int) {
+  area = json.object().put("x", x).put("y", 0).put("width", width).put("height", height).finish()
+  drawn = `[{"name":"Columns","areas":[` + area + `]},{"name":"Rest"}]`
+  reply = manager().post("/redraws", `{"replaces":` + "[{zone}]" + `,"zones":` + drawn + "}")
+  (reply.int_at("zones.0.id"), reply.int_at("zones.1.id"))
+}
+
+pub fn join(zones: [Int]) -> Reply {
+  manager().post("/redraws", `{"zones":[{"name":"Joined"}],"replaces":` + json.encode(zones) + "}")
+}
+
+pub fn site_map() -> Text { manager().get("/site").json_at("zone_ids") }

@@ -8,7 +8,7 @@ import server/verbs { Verbs }
 import ./access { Manager, Viewer }
 import ./grid { Area, Side }
 import ./inputs { Name }
-import ./zones { Zone }
+import ./zones { NewZone, Zone }
 
 pub fn add_routes(edit router: http.Router<Text>) {
   router.change("POST /site", lay_out_site)
@@ -32,14 +32,9 @@ fn lay_out_site(_: Manager, edit tx: Tx, new: NewSite) -> Created<Zone> {
   }
 
   tx.insert(turn.site(), new)
-  id = zones.add(edit tx, turn, new.name, none)
   squares = Area { x: 0, y: 0, width: new.width, height: new.height }.squares()
-  tx.execute("""
-    insert into {turn.squares()} (x, y, zone_id)
-    select x, y, {id} from unnest({squares.map(at => Int(at.x))}::int[], {squares.map(at => Int(at.y))}::int[]) as new (x, y)
-    """)
-
-  Created(zones.load(edit tx, id))
+  ids = zones.add(edit tx, turn, [NewZone { name: new.name, crew_id: none, squares }])
+  Created(zones.load(edit tx, ids[0]))
 }
 
 // `zone_ids[y][x]` is the zone that has that square.

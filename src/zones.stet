@@ -4,11 +4,11 @@ import json { Json }
 import sql { Row }
 import server/db { Tx }
 import server/http
-import server/row
 import server/row_ids { Id }
 import server/verbs { Verbs }
 import ./access { Manager, Turn, Viewer, Zones }
 import ./crews
+import ./grid { Square }
 import ./plots { Plot }
 
 pub fn add_routes(edit router: http.Router<Text>) {
@@ -28,13 +28,36 @@ pub fn find(edit tx: Tx, id: Int) -> ZoneRow {
   )
 }
 
-// Returns the new zone's id. The caller has to give it its squares.
-pub fn add(edit tx: Tx, turn: Turn, name: Str, crew_id: Int?) -> Int {
-  row.required(
-    tx.execute_one<Int>(
-      "insert into {turn.zones()} (name, crew_id) values ({name}, {crew_id}) returning id"
-    )
+pub fn find_several(edit tx: Tx, ids: [Int]) -> List<ZoneRow> {
+  tx.all<ZoneRow>("select * from {access.zones()} where id = any({ids}) order by id")
+}
+
+pub data NewZone { name: Text, crew_id: Int?, squares: List<Square> }
+data Placement is Row { square: Square, zone_id: Int }
+
+// Saves the zones, and returns their ids in the same order. A square that's already on the site
+// only changes its zone, so it keeps all that's known about it.
+pub fn add(edit tx: Tx, turn: Turn, new: [NewZone]) -> List<Int> {
+  (names, crew_ids) = (new.map(zone => copy zone.name), new.map(zone => zone.crew_id))
+  ids = tx.execute_all<Int>("""
+    insert into {turn.zones()} (name, crew_id)
+    select name, crew_id
+    from unnest({names}::text[], {crew_ids}::bigint[]) with ordinality as new (name, crew_id, place)
+    order by place returning id
+    """)
+    .sorted()
+
+  var placements = List<Placement>()
+  for i, zone in new {
+    for square in zone.squares { placements.push(Placement { square, zone_id: ids[i] }) }
+  }
+
+  _ = tx.insert_all(
+    turn.squares(),
+    placements,
+    on_conflict: "(x, y) do update set zone_id = excluded.zone_id",
   )
+  ids
 }
 
 pub fn plots_in(edit tx: Tx, zone_ids: [Int]) -> List<Plot> {
@@ -50,10 +73,14 @@ fn summarize(zone: ZoneRow, its_plots: [Plot]) -> Zone {
 
 pub fn load(edit tx: Tx, id: Int) -> Zone { summarize(find(edit tx, id), plots_in(edit tx, [id])) }
 
+pub fn load_several(edit tx: Tx, ids: [Int]) -> List<Zone> {
+  by_zone = plots_in(edit tx, ids).group_by(plot => plot.zone_id)
+  find_several(edit tx, ids).map(zone => summarize(zone, by_zone[zone.id.value]))
+}
+
 pub fn load_all(edit tx: Tx) -> List<Zone> {
-  by_zone = tx.all<Plot>("select * from {access.squares()}").group_by(plot => plot.zone_id)
-  tx.all<ZoneRow>("select * from {access.zones()} order by id")
-    .map(zone => summarize(zone, by_zone.get(zone.id.value) else panic("every zone has a square")))
+  ids = tx.all<Int>("select id from {access.zones()}")
+  load_several(edit tx, ids)
 }
 
 // These lists have no pages, since the grid limits them, and half of a map is of little use.

@@ -1,0 +1,37 @@
+// Chooses the crew for a redrawn zone.
+
+// `covered_by` has an item for each square of the zone: the crew of the zone that it came from.
+pub fn choose_crew(covered_by: [Int?]) -> Int? {
+  // A zone is only left without a crew if none of it had one, and never goes to a stranger to it.
+  claim (result is none) == covered_by.all(crew => crew is none)
+  claim if result is some(chosen) { covered_by.has(some(chosen)) }
+
+  // No crew covered more of it.
+  claim if result is some(chosen) {
+    every other: Int {
+      squares_of(other, covered_by) <= squares_of(chosen, covered_by)
+    }
+  }
+
+  covered = tally(covered_by)
+  covered.keys().min_by(crew => (-covered[crew], crew))
+}
+
+spec fn squares_of(crew: Int, squares: [Int?]) -> Int { squares.count(each => each == some(crew)) }
+
+fn tally(squares: [Int?]) -> Map<Int, Int> {
+  claim every crew: Int { (result.get(crew) else 0) == squares_of(crew, squares) }
+  claim every crew: Int { result.has(crew) == squares.has(some(crew)) }
+  claim result.is_empty() == squares.all(square => square is none)
+
+  var counts = Map<Int, Int>()
+  for at, square in squares {
+    invariant every crew: Int { (counts.get(crew) else 0) == squares_of(crew, squares[..at]) }
+    invariant every crew: Int { counts.has(crew) == squares[..at].has(some(crew)) }
+    invariant counts.is_empty() == squares[..at].all(earlier => earlier is none)
+
+    if square is some(crew) { counts.increment(crew) }
+  }
+
+  counts
+}

@@ -1,0 +1,81 @@
+// A redraw replaces some zones with new ones on the same ground. That's a split, a join, or a move
+// of the border between neighbors.
+import error
+import json { Json }
+import server/db { Tx }
+import server/http { Created }
+import server/verbs { Verbs }
+import ./access { Manager }
+import ./coverage
+import ./division { Flaw, Outline }
+import ./grid { Area }
+import ./inputs { Name }
+import ./zones { NewZone, Zone }
+
+pub fn add_routes(edit router: http.Router<Text>) {
+  // This leaves room to make each square of the largest site a zone.
+  router.with(http.Options { max_body: 16 << 20 }, large => large.change("POST /redraws", redraw))
+}
+
+// A zone with no `areas` takes the rest of the ground.
+data DrawnZone { name: Name, areas: List<Area>? }
+
+fn DrawnZone.outline(self) -> Outline {
+  if @areas is some(areas) { :areas(areas) } else { :rest }
+}
+
+type ZoneIds = List<Int> where not it.is_empty(), "must name a zone"
+
+data Redraw is Json { replaces: ZoneIds, zones: List<DrawnZone> }
+data Redrawn is Json { zones: List<Zone> }
+
+fn redraw(_: Manager, edit tx: Tx, wanted: Redraw) -> Created<Redrawn> {
+  turn = access.take_turn(edit tx)
+  old_crews = crews_of(edit tx, wanted.replaces)
+  ground = Map.of(zones.plots_in(edit tx, wanted.replaces), plot => (plot.square(), plot))
+
+  patches = division.divide(
+    Set.of(ground.keys()),
+    wanted.zones.map(zone => zone.outline()),
+  ) catch flaw {
+    fail explain(flaw)
+  }
+
+  new_zones = List.filled_by(patches.size, i => {
+    squares = patches[i].squares
+    crew_id = coverage.choose_crew(squares.map(square => old_crews[ground[square].zone_id]))
+    NewZone { name: wanted.zones[i].name, crew_id, squares }
+  })
+
+  ids = zones.add(edit tx, turn, new_zones)
+  tx.execute("delete from {turn.zones()} where id = any({wanted.replaces})")
+  Created(Redrawn { zones: zones.load_several(edit tx, ids) })
+}
+
+// Returns each zone's crew. If a zone is gone, the redraw was drawn on a map that's out of date.
+fn crews_of(edit tx: Tx, zone_ids: [Int]) -> Map<Int, Int?> {
+  crews = Map.of(zones.find_several(edit tx, zone_ids), zone => (zone.id.value, zone.crew_id))
+  if zone_ids.first_where(id => not crews.has(id)) is some(id) {
+    fail error.conflict("There's no zone {id}. It may have been redrawn.", code: "no_such_zone")
+  }
+
+  crews
+}
+
+fn explain(flaw: Flaw) -> error.Error {
+  match flaw {
+    :outside(at) => error.bad_request(
+      "Square {at.x},{at.y} isn't in a zone that's being replaced.",
+      code: "square_outside",
+    )
+    :drawn_twice(at) =>
+      error.bad_request("Square {at.x},{at.y} is in two areas.", code: "square_drawn_twice")
+    :left_out(at) =>
+      error.bad_request("Square {at.x},{at.y} would have no zone.", code: "square_left_out")
+    :empty(zone) => error.bad_request("zones[{zone}] would have no squares.", code: "zone_empty")
+    :in_pieces(zone, at) => error.bad_request(
+      "Square {at.x},{at.y} would be cut off from the rest of zones[{zone}].",
+      code: "zone_in_pieces",
+    )
+  }
+}
