@@ -80,7 +80,14 @@ pub Crews is row_ids.Table {
 
 pub fn crews() -> sql.Rows<Crews> { Crews.rows().read_only() }
 
-pub fn crews_to_add(_: Manager) -> sql.Writable<Crews, sql.Everyone> { Crews.rows() }
+pub fn Turn.crews(self) -> sql.Writable<Crews, sql.Everyone> { Crews.rows() }
+
+pub type Trainings {}
+Trainings is tables.Shared { name = "training" }
+
+pub fn training() -> sql.Rows<Trainings> { Trainings.rows().read_only() }
+
+pub fn Turn.training(self) -> sql.Writable<Trainings, sql.Everyone> { Trainings.rows() }
 
 pub type Sites {}
 Sites is tables.Shared { name = "site" }

@@ -1,35 +1,63 @@
-// The routes for crews.
+// The routes for crews and their training.
 import error
 import json { Json }
 import sql { Row }
 import server/db { Page, Tx }
 import server/http { Created }
+import server/row
 import server/row_ids { Id }
 import server/verbs { Verbs }
-import ./access { Crews, Manager, Viewer }
+import ./access { Crews, Manager, Turn, Viewer }
+import ./handover { Hazard }
 import ./inputs { Name, Paging }
 
 pub fn add_routes(edit router: http.Router<Text>) {
   router.read("GET /crews", list_crews)
   router.change("POST /crews", add_crew)
+  router.change("PUT /crews/:id/training", set_training)
 }
 
-data Crew is Json, Row { id: Id<Crews>, name: Text }
+data Crew is Json, Row { id: Id<Crews>, name: Text, training: List<Hazard> }
+
+fn crews_with_training() -> sql.Rows<Crew> {
+  """
+    select id, name,
+      array(select hazard from {access.training()} where crew_id = crew.id order by hazard) as training
+    from {access.crews()}
+    """
+}
 
 fn list_crews(_: Viewer, paging: Paging) -> Page<Crew> {
-  db.page<Crew>(access.crews(), "id", paging.page())
+  db.page<Crew>(crews_with_training(), "id", paging.page())
 }
 
-data NewCrew is Json { name: Name }
+data NewCrew is Json { name: Name, training: List<Hazard> = [] }
 
-fn add_crew(manager: Manager, edit tx: Tx, new: NewCrew) -> Created<Crew> {
-  Created(
-    tx.execute_one<Crew>("""
-      insert into {access.crews_to_add(manager)} (name) values ({new.name})
-      on conflict (name) do nothing returning *
-      """)
-      else fail error.conflict("Another crew has that name.", code: "name_taken")
-  )
+fn add_crew(_: Manager, edit tx: Tx, new: NewCrew) -> Created<Crew> {
+  turn = access.take_turn(edit tx)
+  id = tx.execute_one<Int>("""
+    insert into {turn.crews()} (name) values ({new.name}) on conflict (name) do nothing returning id
+    """)
+    else fail error.conflict("Another crew has that name.", code: "name_taken")
+
+  save_training(edit tx, turn, id, new.training)
+  Created(row.required(tx.find<Crew>(crews_with_training(), id)))
+}
+
+data NewTraining is Json { training: List<Hazard> }
+
+fn set_training(_: Manager, edit tx: Tx, id: Int, new: NewTraining) -> Crew {
+  turn = access.take_turn(edit tx)
+  _ = error.found(tx.find<Crew>(crews_with_training(), id))
+  save_training(edit tx, turn, id, new.training)
+  row.required(tx.find<Crew>(crews_with_training(), id))
+}
+
+fn save_training(edit tx: Tx, turn: Turn, crew_id: Int, hazards: [Hazard]) {
+  tx.execute("delete from {turn.training()} where crew_id = {crew_id}")
+  for hazard in Set.of(hazards) {
+    tx.execute("insert into {turn.training()} (crew_id, hazard) values ({crew_id}, {hazard})")
+  }
 }
 
 // For a crew that a request's body names.

@@ -13,3 +13,16 @@ test "a manager adds crews, each with a name of its own" {
     expect manager().post("/crews", `{"name":" "}`).status() == 400
   })
 }
+
+test "a manager replaces a crew's training" {
+  with_server(() => {
+    red = hire_crew("Red", [:sharps, :gas, :gas])
+    expect red.lead.get("/crews").json_at("items.0.training") == `["gas","sharps"]`
+
+    (path, chemical) = ("/crews/{red.id}/training", `{"training":["chemical"]}`)
+    expect red.lead.put(path, chemical).status() == 403
+    expect manager().put(path, chemical).json_at("training") == `["chemical"]`
+    expect manager().put(path, `{"training":["dragons"]}`).status() == 400
+    expect manager().put("/crews/9/training", chemical).status() == 404
+  })
+}

@@ -51,5 +51,14 @@ pub Migrations is db.Schema {
         create index square_by_zone on square (zone_id)
         """,
     ),
+    db.step(
+      "create_training",
+      """
+        create table training (
+          crew_id bigint not null references crew,
+          hazard text not null,
+          primary key (crew_id, hazard))
+        """,
+    ),
   ]
 }

@@ -5,6 +5,7 @@ import server/db { Schema }
 import server/scenarios { Reply, TestClient, as_user }
 import server/test_db
 import ./database
+import ./handover { Hazard }
 import ./main
 
 const admin_token: Str = "the first manager's token for tests"
@@ -30,8 +31,9 @@ pub fn add_person(name: Str, role: Str, crew_id: Int? = none) -> TestClient {
 
 pub data Crew { id: Int, lead: TestClient }
 
-pub fn hire_crew(name: Str) -> Crew {
-  id = manager().post("/crews", json.object().put("name", name).finish()).int_at("id")
+pub fn hire_crew(name: Str, training: List<Hazard> = []) -> Crew {
+  body = json.object().put("name", name).put("training", training).finish()
+  id = manager().post("/crews", body).int_at("id")
   Crew { id, lead: add_person("{name} lead", "lead", id) }
 }
 

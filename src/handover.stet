@@ -1,0 +1,48 @@
+// Decides which crew handles a report.
+import json { Json }
+import sql { Row }
+
+// Each of these takes its own training. Litter takes none.
+pub type Hazard = sharps | biological | chemical | gas | electrical | structural | unidentified
+pub Hazard is Json
+pub Hazard is Row
+
+// Each pair is a crew and a hazard that it's trained for.
+pub type Training = Set<(Int, Hazard)>
+
+// Who has a report, and whether a manager chose them.
+pub data Holder { crew_id: Int? = none, is_hand_picked: Bool = false }
+pub Holder is Row
+
+// Returns who should have a report that `holder` has now. Its `hazard` is none if it's litter.
+pub fn hand_over(hazard: Hazard?, holder: Holder, zone_crew: Int?, training: Training) -> Holder {
+  // A hazard never goes to a crew that lacks the training for it, or stays with one.
+  claim if hazard is some(kind) and result.crew_id is some(crew) { training.has((crew, kind)) }
+
+  // Nor is it dropped while the crew that has it, or the zone's, could deal with it.
+  claim if hazard is some(kind) {
+    every crew: Int {
+      if training.has((crew, kind)) and (holder.crew_id == some(crew) or zone_crew == some(crew)) {
+        result.crew_id is not none
+      }
+    }
+  }
+
+  claim if hazard is none { result.crew_id == zone_crew }
+
+  kind = hazard else return Holder { crew_id: zone_crew }
+  can_keep = is_trained(holder.crew_id, kind, training)
+  if can_keep and holder.is_hand_picked { return holder }
+  if is_trained(zone_crew, kind, training) { return Holder { crew_id: zone_crew } }
+  if can_keep { holder } else { Holder {} }
+}
+
+fn is_trained(crew_id: Int?, hazard: Hazard, training: Training) -> Bool {
+  crew_id is some(crew) and training.has((crew, hazard))
+}
+
+// So a report that nothing has happened to stays put when it's looked at again.
+pub proof fn settles_at_once(hazard: Hazard?, holder: Holder, zone_crew: Int?, training: Training) {
+  claim hand_over(hazard, hand_over(hazard, holder, zone_crew, training), zone_crew, training)
+    == hand_over(hazard, holder, zone_crew, training)
+}
