@@ -1,6 +1,7 @@
 // Who is calling, and which rows they may reach. Everyone who is signed in may read about the
 // cleanup, so the roles only differ in what they may change.
 
+import error
 import json { Json }
 import keys
 import sql { Row }
@@ -10,6 +11,7 @@ import server/http { SignedIn, Staff }
 import server/row
 import server/row_ids
 import server/tables
+import server/verbs
 
 // ## Callers
 
@@ -19,7 +21,21 @@ pub Role is Json
 pub Role is Row
 
 pub type Viewer = SignedIn<Text>
+pub type Worker = verbs.HasRole<Text, 1>  // Anyone but the landowner
 pub type Manager = Staff<Text>
+
+// Someone who speaks for a crew. A higher role doesn't.
+pub check Lead { pub readonly crew_id: Int }
+
+pub Lead is verbs.Caller<Text> {
+  checks = ["lead"]
+  fn admit(take by: SignedIn<Text>, _given: (), edit tx: Tx) -> Lead {
+    crew_id = tx.one<Int>(
+      "select crew_id from {Accounts.readable(by.owner())} where crew_id is not null"
+    ) else fail error.forbidden("Only a crew's lead can do this.")
+    Lead { crew_id }
+  }
+}
 
 // The first migration adds this account, which is a manager's.
 const admin_id: Str = "1"
@@ -118,3 +134,19 @@ Squares is tables.Shared {
 pub fn squares() -> sql.Rows<Squares> { Squares.rows().read_only() }
 
 pub fn Turn.squares(self) -> sql.Writable<Squares, sql.Everyone> { Squares.rows() }
+
+pub type Reports {}
+
+Reports is tables.Shared {
+  name = "report"
+  fixed = ["x", "y", "kind", "hazard"]
+}
+
+pub Reports is row_ids.Table {
+  Key = Int
+  fn column() -> row_ids.Column { Reports.whole().ids_in("id") }
+}
+
+pub fn reports() -> sql.Rows<Reports> { Reports.rows().read_only() }
+
+pub fn Turn.reports(self) -> sql.Writable<Reports, sql.Everyone> { Reports.rows() }

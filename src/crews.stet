@@ -8,7 +8,7 @@ import server/row
 import server/row_ids { Id }
 import server/verbs { Verbs }
 import ./access { Crews, Manager, Turn, Viewer }
-import ./handover { Hazard }
+import ./handover { Hazard, Training }
 import ./inputs { Name, Paging }
 
 pub fn add_routes(edit router: http.Router<Text>) {
@@ -58,6 +58,13 @@ fn save_training(edit tx: Tx, turn: Turn, crew_id: Int, hazards: [Hazard]) {
   for hazard in Set.of(hazards) {
     tx.execute("insert into {turn.training()} (crew_id, hazard) values ({crew_id}, {hazard})")
   }
+}
+
+data Course is Row { crew_id: Int, hazard: Hazard }
+
+pub fn load_training(edit tx: Tx) -> Training {
+  courses = tx.all<Course>("select * from {access.training()}")
+  Set.of(courses.map(course => (course.crew_id, course.hazard)))
 }
 
 // For a crew that a request's body names.

@@ -60,5 +60,29 @@ pub Migrations is db.Schema {
           primary key (crew_id, hazard))
         """,
     ),
+    db.step(
+      "create_report",
+      """
+        create table report (
+          id bigserial primary key,
+          x int not null,
+          y int not null,
+          kind text not null,
+          hazard text,
+          note text not null,
+          status text not null default 'open',
+          crew_id bigint references crew,
+          is_hand_picked boolean not null default false,
+          cleared_by bigint references crew,
+          reported_at timestamptz not null default now(),
+          foreign key (x, y) references square,
+          constraint hazard_is_named check ((kind = 'hazard') = (hazard is not null)),
+          constraint only_open_reports_are_held check (status = 'open' or crew_id is null),
+          constraint hazard_crew_is_trained foreign key (crew_id, hazard) references training
+            deferrable initially deferred);
+        create index report_by_square on report (x, y);
+        create index report_by_crew on report (crew_id, hazard)
+        """,
+    ),
   ]
 }

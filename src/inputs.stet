@@ -4,5 +4,7 @@ import server/owned
 pub type Name = Text
   where 1 <= it.char_count() <= 100 and not it.is_blank(), "must have 1 to 100 characters"
 
+pub type Note = Text where it.char_count() <= 2_000
+
 // A list's `after` and `limit`, from the query string.
 pub type Paging = owned.Wanted<200>

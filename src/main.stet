@@ -13,6 +13,7 @@ import ./accounts
 import ./crews
 import ./database
 import ./redraws
+import ./reports
 import ./site
 import ./zones
 
@@ -22,6 +23,7 @@ fn add_routes(edit router: http.Router<Text>) {
   site.add_routes(edit router)
   zones.add_routes(edit router)
   redraws.add_routes(edit router)
+  reports.add_routes(edit router)
   router.health("/healthz", () => true)
 }
 

@@ -64,3 +64,12 @@ pub fn join(zones: [Int]) -> Reply {
 }
 
 pub fn site_map() -> Text { manager().get("/site").json_at("zone_ids") }
+
+// Logs litter, unless it's given a hazard.
+pub fn log(client: TestClient, x: Int, y: Int, hazard: Hazard? = none) -> Reply {
+  kind = if hazard is none { "litter" } else { "hazard" }
+  client.post(
+    "/reports",
+    json.object().put("x", x).put("y", y).put("kind", kind).put("hazard", hazard).finish(),
+  )
+}

@@ -6,8 +6,9 @@ import server/db { Tx }
 import server/http { Created }
 import server/verbs { Verbs }
 import ./access { Manager, Viewer }
-import ./grid { Area, Side }
+import ./grid { Area, Side, Square }
 import ./inputs { Name }
+import ./plots { Plot }
 import ./zones { NewZone, Zone }
 
 pub fn add_routes(edit router: http.Router<Text>) {
@@ -20,6 +21,10 @@ pub data Site is Row { name: Text, width: Side, height: Side }
 pub fn load(edit tx: Tx) -> Site {
   tx.one<Site>("select name, width, height from {access.site()}")
     else fail error.not_found("The site hasn't been laid out yet.")
+}
+
+pub fn plot_at(edit tx: Tx, at: Square) -> Plot? {
+  tx.one<Plot>("select * from {access.squares()} where x = {at.x} and y = {at.y}")
 }
 
 data NewSite is Json, Row { name: Name, width: Side, height: Side }

@@ -1,0 +1,137 @@
+// The routes for litter piles and hazards. A report belongs to a square, and its zone is never
+// stored, so it's in the right one after any redraw.
+import error
+import json { Json }
+import sql { Row }
+import server/db { Page, Tx }
+import server/http { Created }
+import server/row
+import server/row_ids { Id }
+import server/verbs { Verbs }
+import ./access { Lead, Manager, Reports, Turn, Viewer, Worker }
+import ./crews
+import ./grid { Coordinate, Square }
+import ./handover { Hazard, Holder }
+import ./inputs { Note, Paging }
+import ./site
+import ./zones
+
+pub fn add_routes(edit router: http.Router<Text>) {
+  router.read("GET /reports", list_reports)
+  router.query("GET /reports/:id", show_report)
+  router.change("POST /reports", log_report)
+  router.change("POST /reports/:id/clear", clear_report)
+  router.change("POST /reports/:id/dismiss", dismiss_report)
+}
+
+type Kind = litter | hazard
+Kind is Row
+
+type Status = open | cleared | dismissed
+Status is Row
+
+// `crew_id` is who has an open report, and `cleared_by` is the crew that dealt with it.
+data Report is Row {
+  id: Id<Reports>,
+  x: Int,
+  y: Int,
+  zone_id: Int,
+  kind: Kind,
+  hazard: Hazard?,
+  note: Text,
+  status: Status,
+  crew_id: Int?,
+  cleared_by: Int?,
+  reported_at: Moment,
+}
+
+Report is Json { writes_null = true }
+
+fn with_zones() -> sql.Rows<Report> {
+  "select report.*, square.zone_id from {access.reports()} join {access.squares()} using (x, y)"
+}
+
+fn find(edit tx: Tx, id: Int) -> Report { error.found(tx.find<Report>(with_zones(), id)) }
+
+fn show_report(_: Viewer, edit tx: Tx, id: Int) -> Report { find(edit tx, id) }
+
+data Filter is http.Query {
+  zone_id: Int?,
+  crew_id: Int?,
+  kind: Kind?,
+  status: Status?,
+  has_crew: Bool?,
+}
+
+fn list_reports(_: Viewer, filter: Filter, paging: Paging) -> Page<Report> {
+  var rows = with_zones()
+  if filter.zone_id is some(id) { rows = rows.where("zone_id = {id}") }
+  if filter.crew_id is some(id) { rows = rows.where("crew_id = {id}") }
+  if filter.kind is some(kind) { rows = rows.where("kind = {kind}") }
+  if filter.status is some(status) { rows = rows.where("status = {status}") }
+  if filter.has_crew is some(has_crew) { rows = rows.where("(crew_id is not null) = {has_crew}") }
+  db.page<Report>(rows, "id", paging.page())
+}
+
+data NewReport is Json {
+  x: Coordinate,
+  y: Coordinate,
+  kind: Kind,
+  hazard: Hazard?,
+  note: Note = "",
+}
+
+// A lead may log what they see in any zone.
+fn log_report(_: Worker, edit tx: Tx, new: NewReport) -> Created<Report> {
+  error.check(
+    (new.kind == :hazard) == (new.hazard is not none),
+    "A hazard says which it is, and litter doesn't.",
+  )
+
+  turn = access.take_turn(edit tx)
+  plot = site.plot_at(edit tx, Square { x: new.x, y: new.y })
+    else fail error.bad_request("Square {new.x},{new.y} isn't on the site.", code: "square_outside")
+
+  zone = zones.find(edit tx, plot.zone_id)
+  holder = handover.hand_over(new.hazard, Holder {}, zone.crew_id, crews.load_training(edit tx))
+  id = row.required(tx.execute_one<Int>("""
+    insert into {turn.reports()} (x, y, kind, hazard, note, crew_id)
+    values ({new.x}, {new.y}, {new.kind}, {new.hazard}, {new.note}, {holder.crew_id}) returning id
+    """))
+
+  Created(find(edit tx, id))
+}
+
+fn clear_report(lead: Lead, edit tx: Tx, id: Int) -> Report {
+  turn = access.take_turn(edit tx)
+  if find_open(edit tx, id).crew_id != some(lead.crew_id) {
+    fail error.forbidden("Your crew doesn't have this report.", code: "not_yours")
+  }
+
+  close(edit tx, turn, id, :cleared, lead.crew_id)
+}
+
+// For a report that was logged by mistake, or twice.
+fn dismiss_report(_: Manager, edit tx: Tx, id: Int) -> Report {
+  turn = access.take_turn(edit tx)
+  _ = find_open(edit tx, id)
+  close(edit tx, turn, id, :dismissed, none)
+}
+
+fn find_open(edit tx: Tx, id: Int) -> Report {
+  report = find(edit tx, id)
+  if report.status != :open {
+    fail error.conflict("This report has been {report.status}.", code: "report_closed")
+  }
+
+  report
+}
+
+fn close(edit tx: Tx, turn: Turn, id: Int, status: Status, cleared_by: Int?) -> Report {
+  tx.must_change("""
+    update {turn.reports()}
+    set status = {status}, cleared_by = {cleared_by}, crew_id = null, is_hand_picked = false
+    where id = {id}
+    """)
+  find(edit tx, id)
+}
