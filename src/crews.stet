@@ -8,7 +8,8 @@ import server/row
 import server/row_ids { Id }
 import server/verbs { Verbs }
 import ./access { Crews, Manager, Turn, Viewer }
-import ./handover { Hazard, Training }
+import ./dispatch
+import ./handover { Hazard }
 import ./inputs { Name, Paging }
 
 pub fn add_routes(edit router: http.Router<Text>) {
@@ -50,6 +51,7 @@ fn set_training(_: Manager, edit tx: Tx, id: Int, new: NewTraining) -> Crew {
   turn = access.take_turn(edit tx)
   _ = error.found(tx.find<Crew>(crews_with_training(), id))
   save_training(edit tx, turn, id, new.training)
+  dispatch.review_hazards(edit tx, turn)
   row.required(tx.find<Crew>(crews_with_training(), id))
 }
 
@@ -58,13 +60,6 @@ fn save_training(edit tx: Tx, turn: Turn, crew_id: Int, hazards: [Hazard]) {
   for hazard in Set.of(hazards) {
     tx.execute("insert into {turn.training()} (crew_id, hazard) values ({crew_id}, {hazard})")
   }
-}
-
-data Course is Row { crew_id: Int, hazard: Hazard }
-
-pub fn load_training(edit tx: Tx) -> Training {
-  courses = tx.all<Course>("select * from {access.training()}")
-  Set.of(courses.map(course => (course.crew_id, course.hazard)))
 }
 
 // For a crew that a request's body names.

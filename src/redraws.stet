@@ -7,6 +7,7 @@ import server/http { Created }
 import server/verbs { Verbs }
 import ./access { Manager }
 import ./coverage
+import ./dispatch
 import ./division { Flaw, Outline }
 import ./grid { Area }
 import ./inputs { Name }
@@ -49,6 +50,7 @@ fn redraw(_: Manager, edit tx: Tx, wanted: Redraw) -> Created<Redrawn> {
 
   ids = zones.add(edit tx, turn, new_zones)
   tx.execute("delete from {turn.zones()} where id = any({wanted.replaces})")
+  dispatch.review_zones(edit tx, turn, ids)
   Created(Redrawn { zones: zones.load_several(edit tx, ids) })
 }
 

@@ -10,6 +10,7 @@ import server/row_ids { Id }
 import server/verbs { Verbs }
 import ./access { Lead, Manager, Reports, Turn, Viewer, Worker }
 import ./crews
+import ./dispatch
 import ./grid { Coordinate, Square }
 import ./handover { Hazard, Holder }
 import ./inputs { Note, Paging }
@@ -20,6 +21,7 @@ pub fn add_routes(edit router: http.Router<Text>) {
   router.read("GET /reports", list_reports)
   router.query("GET /reports/:id", show_report)
   router.change("POST /reports", log_report)
+  router.change("PUT /reports/:id/crew", pick_crew)
   router.change("POST /reports/:id/clear", clear_report)
   router.change("POST /reports/:id/dismiss", dismiss_report)
 }
@@ -93,13 +95,35 @@ fn log_report(_: Worker, edit tx: Tx, new: NewReport) -> Created<Report> {
     else fail error.bad_request("Square {new.x},{new.y} isn't on the site.", code: "square_outside")
 
   zone = zones.find(edit tx, plot.zone_id)
-  holder = handover.hand_over(new.hazard, Holder {}, zone.crew_id, crews.load_training(edit tx))
+  holder = handover.hand_over(new.hazard, Holder {}, zone.crew_id, dispatch.load_training(edit tx))
   id = row.required(tx.execute_one<Int>("""
     insert into {turn.reports()} (x, y, kind, hazard, note, crew_id)
     values ({new.x}, {new.y}, {new.kind}, {new.hazard}, {new.note}, {holder.crew_id}) returning id
     """))
 
   Created(find(edit tx, id))
+}
+
+// With a null, the hazard is handed out as if it had just been logged.
+fn pick_crew(_: Manager, edit tx: Tx, id: Int, choice: crews.Choice) -> Report {
+  turn = access.take_turn(edit tx)
+  report = find_open(edit tx, id)
+  hazard = report.hazard
+    else fail error.conflict("Litter always goes to its zone's crew.", code: "not_a_hazard")
+
+  crew_id = choice.checked(edit tx)
+  wanted = Holder { crew_id, is_hand_picked: crew_id is not none }
+  zone = zones.find(edit tx, report.zone_id)
+  holder = handover.hand_over(hazard, wanted, zone.crew_id, dispatch.load_training(edit tx))
+  if wanted.is_hand_picked and holder != wanted {
+    fail error.conflict(
+      "That crew lacks the training for {hazard} hazards.",
+      code: "crew_untrained",
+    )
+  }
+
+  dispatch.save_holder(edit tx, turn, [id], holder)
+  find(edit tx, id)
 }
 
 fn clear_report(lead: Lead, edit tx: Tx, id: Int) -> Report {

@@ -73,3 +73,11 @@ pub fn log(client: TestClient, x: Int, y: Int, hazard: Hazard? = none) -> Reply 
     json.object().put("x", x).put("y", y).put("kind", kind).put("hazard", hazard).finish(),
   )
 }
+
+pub fn train(crew: Crew, training: List<Hazard>) -> Reply {
+  manager().put("/crews/{crew.id}/training", json.object().put("training", training).finish())
+}
+
+pub fn pick(report: Int, crew_id: Int?) -> Reply {
+  manager().put("/reports/{report}/crew", `{"crew_id":` + json.encode(crew_id) + "}")
+}

@@ -8,6 +8,7 @@ import server/row_ids { Id }
 import server/verbs { Verbs }
 import ./access { Manager, Turn, Viewer, Zones }
 import ./crews
+import ./dispatch
 import ./grid { Square }
 import ./plots { Plot }
 
@@ -101,5 +102,6 @@ fn set_crew(_: Manager, edit tx: Tx, id: Int, choice: crews.Choice) -> Zone {
   _ = find(edit tx, id)
   crew_id = choice.checked(edit tx)
   tx.must_change("update {turn.zones()} set crew_id = {crew_id} where id = {id}")
+  dispatch.review_zones(edit tx, turn, [id])
   load(edit tx, id)
 }
