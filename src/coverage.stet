@@ -1,7 +1,8 @@
 // Chooses the crew for a redrawn zone.
 
-// `covered_by` has an item for each square of the zone: the crew of the zone that it came from.
-pub fn choose_crew(covered_by: [Int?]) -> Int? {
+// Each list has an item for each square of the zone: the crew of the zone that it came from, and
+// the crew that finished it. A tie goes to the crew that finished more, and then to the older one.
+pub fn choose_crew(covered_by: [Int?], finished_by: [Int?]) -> Int? {
   // A zone is only left without a crew if none of it had one, and never goes to a stranger to it.
   claim (result is none) == covered_by.all(crew => crew is none)
   claim if result is some(chosen) { covered_by.has(some(chosen)) }
@@ -13,8 +14,8 @@ pub fn choose_crew(covered_by: [Int?]) -> Int? {
     }
   }
 
-  covered = tally(covered_by)
-  covered.keys().min_by(crew => (-covered[crew], crew))
+  (covered, finished) = (tally(covered_by), tally(finished_by))
+  covered.keys().min_by(crew => (-covered[crew], -(finished.get(crew) else 0), crew))
 }
 
 spec fn squares_of(crew: Int, squares: [Int?]) -> Int { squares.count(each => each == some(crew)) }

@@ -1,5 +1,6 @@
 // The tables. `stet test` checks every statement in the program against them.
 import server/db
+import server/db_rules
 import server/idempotency_sql
 
 pub type Migrations {}
@@ -82,6 +83,16 @@ pub Migrations is db.Schema {
             deferrable initially deferred);
         create index report_by_square on report (x, y);
         create index report_by_crew on report (crew_id, hazard)
+        """,
+    ),
+    db.step("add_finished_by", "alter table square add finished_by bigint references crew"),
+    db_rules.always(
+      "open_report_keeps_square_unfinished",
+      "report",
+      """
+        status <> 'open' or not exists (
+          select 1 from square
+          where square.x = report.x and square.y = report.y and finished_by is not null)
         """,
     ),
   ]

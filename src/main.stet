@@ -12,6 +12,7 @@ import ./access { Role }
 import ./accounts
 import ./crews
 import ./database
+import ./finishing
 import ./redraws
 import ./reports
 import ./site
@@ -24,6 +25,7 @@ fn add_routes(edit router: http.Router<Text>) {
   zones.add_routes(edit router)
   redraws.add_routes(edit router)
   reports.add_routes(edit router)
+  finishing.add_routes(edit router)
   router.health("/healthz", () => true)
 }
 

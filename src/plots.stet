@@ -3,7 +3,7 @@ import json { Json }
 import sql { Row }
 import ./grid { Coordinate, Square }
 
-pub data Plot { x: Coordinate, y: Coordinate, zone_id: Int }
+pub data Plot { x: Coordinate, y: Coordinate, zone_id: Int, finished_by: Int? }
 pub Plot is Json { writes_null = true }
 pub Plot is Row
 

@@ -44,7 +44,10 @@ fn redraw(_: Manager, edit tx: Tx, wanted: Redraw) -> Created<Redrawn> {
 
   new_zones = List.filled_by(patches.size, i => {
     squares = patches[i].squares
-    crew_id = coverage.choose_crew(squares.map(square => old_crews[ground[square].zone_id]))
+    crew_id = coverage.choose_crew(
+      covered_by: squares.map(square => old_crews[ground[square].zone_id]),
+      finished_by: squares.map(square => ground[square].finished_by),
+    )
     NewZone { name: wanted.zones[i].name, crew_id, squares }
   })
 

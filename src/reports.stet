@@ -101,6 +101,8 @@ fn log_report(_: Worker, edit tx: Tx, new: NewReport) -> Created<Report> {
     values ({new.x}, {new.y}, {new.kind}, {new.hazard}, {new.note}, {holder.crew_id}) returning id
     """))
 
+  // The square isn't clean after all.
+  tx.execute("update {turn.squares()} set finished_by = null where x = {new.x} and y = {new.y}")
   Created(find(edit tx, id))
 }
 

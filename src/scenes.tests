@@ -51,10 +51,13 @@ pub fn give_zone(zone: Int, crew: Crew) {
   expect manager().put("/zones/{zone}/crew", body).status() == 200
 }
 
+pub fn area_json(x: Int, y: Int, width: Int, height: Int) -> Text {
+  json.object().put("x", x).put("y", y).put("width", width).put("height", height).finish()
+}
+
 // Splits some whole columns off a zone, and returns them and then the rest.
 pub fn split_columns(zone: Int, x: Int, width: Int, height: Int) -> (Int, Int) {
-  area = json.object().put("x", x).put("y", 0).put("width", width).put("height", height).finish()
-  drawn = `[{"name":"Columns","areas":[` + area + `]},{"name":"Rest"}]`
+  drawn = `[{"name":"Columns","areas":[` + area_json(x, 0, width, height) + `]},{"name":"Rest"}]`
   reply = manager().post("/redraws", `{"replaces":` + "[{zone}]" + `,"zones":` + drawn + "}")
   (reply.int_at("zones.0.id"), reply.int_at("zones.1.id"))
 }
@@ -80,4 +83,8 @@ pub fn train(crew: Crew, training: List<Hazard>) -> Reply {
 
 pub fn pick(report: Int, crew_id: Int?) -> Reply {
   manager().put("/reports/{report}/crew", `{"crew_id":` + json.encode(crew_id) + "}")
+}
+
+pub fn finish_area(crew: Crew, x: Int, y: Int, width: Int, height: Int) -> Reply {
+  crew.lead.post("/squares/finish", area_json(x, y, width, height))
 }

@@ -65,11 +65,17 @@ pub fn plots_in(edit tx: Tx, zone_ids: [Int]) -> List<Plot> {
   tx.all<Plot>("select * from {access.squares()} where zone_id = any({zone_ids}) order by y, x")
 }
 
-pub data Zone { id: Id<Zones>, name: Text, crew_id: Int?, squares: Int }
+pub data Zone { id: Id<Zones>, name: Text, crew_id: Int?, squares: Int, finished: Int }
 pub Zone is Json { writes_null = true }
 
 fn summarize(zone: ZoneRow, its_plots: [Plot]) -> Zone {
-  Zone { id: zone.id, name: zone.name, crew_id: zone.crew_id, squares: its_plots.size }
+  Zone {
+    id: zone.id,
+    name: zone.name,
+    crew_id: zone.crew_id,
+    squares: its_plots.size,
+    finished: its_plots.count(plot => plot.finished_by is not none),
+  }
 }
 
 pub fn load(edit tx: Tx, id: Int) -> Zone { summarize(find(edit tx, id), plots_in(edit tx, [id])) }

@@ -1,0 +1,48 @@
+// A lead logs the squares that their crew has finished.
+import error
+import sql
+import server/db { Tx }
+import server/http
+import server/verbs { Verbs }
+import ./access { Lead, Squares }
+import ./grid { Area, Square }
+import ./plots { Plot }
+import ./zones
+
+pub fn add_routes(edit router: http.Router<Text>) { router.change("POST /squares/finish", finish) }
+
+// Finishes all of the area, or none of it. A square that's finished already keeps its first crew.
+fn finish(lead: Lead, edit tx: Tx, area: Area) {
+  turn = access.take_turn(edit tx)
+  inside = is_inside(area)
+  found = tx.all<Plot>("select * from {access.squares().where(inside)} order by y, x")
+  error.check(
+    found.size == area.width * area.height,
+    "Part of that area isn't on the site.",
+    code: "square_outside",
+  )
+
+  own_zones = Set.of(tx.all<Int>("select id from {access.zones()} where crew_id = {lead.crew_id}"))
+  if found.first_where(plot => not own_zones.has(plot.zone_id)) is some(plot) {
+    fail error.forbidden(
+      "Square {plot.x},{plot.y} isn't in a zone of your crew's.",
+      code: "not_yours",
+    )
+  }
+
+  blocked = tx.one<Square>("""
+    select x, y from {access.squares().where(inside)} join {access.reports()} using (x, y)
+    where status = 'open' order by y, x limit 1
+    """)
+  if blocked is some(at) {
+    fail error.conflict("Square {at.x},{at.y} still has an open report.", code: "report_open")
+  }
+
+  tx.execute(
+    "update {turn.squares().where(inside)} set finished_by = {lead.crew_id} where finished_by is null"
+  )
+}
+
+fn is_inside(area: Area) -> sql.Where<Squares> {
+  "x >= {area.x} and x < {area.x + area.width} and y >= {area.y} and y < {area.y + area.height}"
+}
