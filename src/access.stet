@@ -21,7 +21,8 @@ pub Role is Json
 pub Role is Row
 
 pub type Viewer = SignedIn<Text>
-pub type Worker = verbs.HasRole<Text, 1>  // Anyone but the landowner
+pub type Worker = verbs.HasRole<Text, 1>     // Anyone but the landowner
+pub type Inspector = verbs.HasRole<Text, 2>  // Or a manager
 pub type Manager = Staff<Text>
 
 // Someone who speaks for a crew. A higher role doesn't.
@@ -150,3 +151,15 @@ pub Reports is row_ids.Table {
 pub fn reports() -> sql.Rows<Reports> { Reports.rows().read_only() }
 
 pub fn Turn.reports(self) -> sql.Writable<Reports, sql.Everyone> { Reports.rows() }
+
+pub type Inspections {}
+Inspections is tables.Shared { name = "inspection" }
+
+pub Inspections is row_ids.Table {
+  Key = Int
+  fn column() -> row_ids.Column { Inspections.whole().ids_in("id") }
+}
+
+pub fn inspections() -> sql.Rows<Inspections> { Inspections.rows().read_only() }
+
+pub fn Turn.inspections(self) -> sql.Writable<Inspections, sql.Everyone> { Inspections.rows() }

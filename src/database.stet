@@ -95,5 +95,23 @@ pub Migrations is db.Schema {
           where square.x = report.x and square.y = report.y and finished_by is not null)
         """,
     ),
+    db.step(
+      "create_inspection",
+      """
+        create table inspection (
+          id bigserial primary key,
+          zone_id bigint not null,
+          zone_name text not null,
+          passed boolean not null,
+          note text not null,
+          inspector_id bigint not null references account,
+          inspected_at timestamptz not null default now());
+        alter table square
+          add inspection_id bigint references inspection,
+          add is_approved boolean not null default false,
+          add constraint approval_is_earned
+            check (not is_approved or (finished_by is not null and inspection_id is not null))
+        """,
+    ),
   ]
 }

@@ -13,6 +13,7 @@ import ./accounts
 import ./crews
 import ./database
 import ./finishing
+import ./inspections
 import ./redraws
 import ./reports
 import ./site
@@ -26,6 +27,7 @@ fn add_routes(edit router: http.Router<Text>) {
   redraws.add_routes(edit router)
   reports.add_routes(edit router)
   finishing.add_routes(edit router)
+  inspections.add_routes(edit router)
   router.health("/healthz", () => true)
 }
 

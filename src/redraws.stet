@@ -28,11 +28,13 @@ fn DrawnZone.outline(self) -> Outline {
 type ZoneIds = List<Int> where not it.is_empty(), "must name a zone"
 
 data Redraw is Json { replaces: ZoneIds, zones: List<DrawnZone> }
-data Redrawn is Json { zones: List<Zone> }
+
+// A lapsed inspection stood for one of the old zones, and stands for none of the new ones.
+data Redrawn is Json { zones: List<Zone>, lapsed_inspections: List<Int> }
 
 fn redraw(_: Manager, edit tx: Tx, wanted: Redraw) -> Created<Redrawn> {
   turn = access.take_turn(edit tx)
-  old_crews = crews_of(edit tx, wanted.replaces)
+  old_zones = load_replaced(edit tx, wanted.replaces)
   ground = Map.of(zones.plots_in(edit tx, wanted.replaces), plot => (plot.square(), plot))
 
   patches = division.divide(
@@ -45,7 +47,7 @@ fn redraw(_: Manager, edit tx: Tx, wanted: Redraw) -> Created<Redrawn> {
   new_zones = List.filled_by(patches.size, i => {
     squares = patches[i].squares
     crew_id = coverage.choose_crew(
-      covered_by: squares.map(square => old_crews[ground[square].zone_id]),
+      covered_by: squares.map(square => old_zones[ground[square].zone_id].crew_id),
       finished_by: squares.map(square => ground[square].finished_by),
     )
     NewZone { name: wanted.zones[i].name, crew_id, squares }
@@ -54,17 +56,24 @@ fn redraw(_: Manager, edit tx: Tx, wanted: Redraw) -> Created<Redrawn> {
   ids = zones.add(edit tx, turn, new_zones)
   tx.execute("delete from {turn.zones()} where id = any({wanted.replaces})")
   dispatch.review_zones(edit tx, turn, ids)
-  Created(Redrawn { zones: zones.load_several(edit tx, ids) })
+
+  saved = zones.load_several(edit tx, ids)
+  lapsed = standing_for(old_zones.values()).difference(standing_for(saved))
+  Created(Redrawn { zones: saved, lapsed_inspections: lapsed.keys().sorted() })
 }
 
-// Returns each zone's crew. If a zone is gone, the redraw was drawn on a map that's out of date.
-fn crews_of(edit tx: Tx, zone_ids: [Int]) -> Map<Int, Int?> {
-  crews = Map.of(zones.find_several(edit tx, zone_ids), zone => (zone.id.value, zone.crew_id))
-  if zone_ids.first_where(id => not crews.has(id)) is some(id) {
+// If a zone is gone, the redraw was drawn on a map that's out of date.
+fn load_replaced(edit tx: Tx, ids: [Int]) -> Map<Int, Zone> {
+  found = Map.of(zones.load_several(edit tx, ids), zone => (zone.id.value, copy zone))
+  if ids.first_where(id => not found.has(id)) is some(id) {
     fail error.conflict("There's no zone {id}. It may have been redrawn.", code: "no_such_zone")
   }
 
-  crews
+  found
+}
+
+fn standing_for(some_zones: [Zone]) -> Set<Int> {
+  Set.of(some_zones.flat_map(zone => zone.inspections))
 }
 
 fn explain(flaw: Flaw) -> error.Error {

@@ -101,8 +101,12 @@ fn log_report(_: Worker, edit tx: Tx, new: NewReport) -> Created<Report> {
     values ({new.x}, {new.y}, {new.kind}, {new.hazard}, {new.note}, {holder.crew_id}) returning id
     """))
 
-  // The square isn't clean after all.
-  tx.execute("update {turn.squares()} set finished_by = null where x = {new.x} and y = {new.y}")
+  // The square isn't clean after all, so an inspection that passed it no longer counts there.
+  tx.execute("""
+    update {turn.squares()}
+    set finished_by = null, is_approved = false, inspection_id = case when not is_approved then inspection_id end
+    where x = {new.x} and y = {new.y}
+    """)
   Created(find(edit tx, id))
 }
 

@@ -88,3 +88,7 @@ pub fn pick(report: Int, crew_id: Int?) -> Reply {
 pub fn finish_area(crew: Crew, x: Int, y: Int, width: Int, height: Int) -> Reply {
   crew.lead.post("/squares/finish", area_json(x, y, width, height))
 }
+
+pub fn pass(zone: Int) -> Reply {
+  manager().post("/zones/{zone}/inspections", `{"passed":true}`)
+}

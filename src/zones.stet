@@ -10,7 +10,7 @@ import ./access { Manager, Turn, Viewer, Zones }
 import ./crews
 import ./dispatch
 import ./grid { Square }
-import ./plots { Plot }
+import ./plots { Plot, State }
 
 pub fn add_routes(edit router: http.Router<Text>) {
   router.query("GET /zones", list_zones)
@@ -29,7 +29,7 @@ pub fn find(edit tx: Tx, id: Int) -> ZoneRow {
   )
 }
 
-pub fn find_several(edit tx: Tx, ids: [Int]) -> List<ZoneRow> {
+fn find_several(edit tx: Tx, ids: [Int]) -> List<ZoneRow> {
   tx.all<ZoneRow>("select * from {access.zones()} where id = any({ids}) order by id")
 }
 
@@ -65,7 +65,18 @@ pub fn plots_in(edit tx: Tx, zone_ids: [Int]) -> List<Plot> {
   tx.all<Plot>("select * from {access.squares()} where zone_id = any({zone_ids}) order by y, x")
 }
 
-pub data Zone { id: Id<Zones>, name: Text, crew_id: Int?, squares: Int, finished: Int }
+// `squares`, `finished` and `approved` are counts, and `inspections` are those that stand.
+pub data Zone {
+  id: Id<Zones>,
+  name: Text,
+  crew_id: Int?,
+  state: State,
+  squares: Int,
+  finished: Int,
+  approved: Int,
+  inspections: List<Int>,
+}
+
 pub Zone is Json { writes_null = true }
 
 fn summarize(zone: ZoneRow, its_plots: [Plot]) -> Zone {
@@ -73,8 +84,11 @@ fn summarize(zone: ZoneRow, its_plots: [Plot]) -> Zone {
     id: zone.id,
     name: zone.name,
     crew_id: zone.crew_id,
+    state: plots.state_of(its_plots),
     squares: its_plots.size,
     finished: its_plots.count(plot => plot.finished_by is not none),
+    approved: its_plots.count(plot => plot.is_approved),
+    inspections: plots.standing_inspections(its_plots).keys().sorted(),
   }
 }
 

@@ -1,0 +1,117 @@
+import keys
+import tasks
+import server/scenarios
+import ./scenes {
+  Crew, add_person, finish_area, give_zone, hire_crew, join, lay_out, log, manager, pass, refusal,
+  server_keys, split_columns, with_server,
+}
+
+with scenarios, Keys, keys.KeyChecks = server_keys()
+
+// A strip of four squares that a crew has finished.
+fn finished_strip() -> (Int, Crew) {
+  (zone, red) = (lay_out(4, 1), hire_crew("Red"))
+  give_zone(zone, red)
+  expect finish_area(red, 0, 0, 4, 1).status() == 204
+  (zone, red)
+}
+
+// A zone's state, and the inspections that stand for it.
+fn standing(zone: Int) -> Text {
+  reply = manager().get("/zones/{zone}")
+  "{reply.text_at("state")} {reply.json_at("inspections")}"
+}
+
+test "an inspector passes a zone once it's finished" {
+  with_server(() => {
+    (zone, red, ivy) = (lay_out(2, 1), hire_crew("Red"), add_person("ivy", "inspector"))
+    (path, body) = ("/zones/{zone}/inspections", `{"passed":true}`)
+    give_zone(zone, red)
+    _ = finish_area(red, 0, 0, 1, 1)
+    expect refusal(ivy.post(path, body)) == "409 zone_unfinished"
+    expect ivy.get("/inspections").int_at("items.size") == 0
+
+    _ = finish_area(red, 1, 0, 1, 1)
+    expect red.lead.post(path, body).status() == 403 and standing(zone) == "finished []"
+    id = ivy.post(path, body).int_at("id")
+    expect standing(zone) == "approved [{id}]"
+  })
+}
+
+test "approval outlasts a split, and a join of approved zones" {
+  with_server(() => {
+    (zone, _) = finished_strip()
+    _ = pass(zone)
+    (left, right) = split_columns(zone, 0, 2, 1)
+    expect standing(left) == "approved [1]" and standing(right) == "approved [1]"
+    expect manager().get("/inspections").json_at("items.0.stands_for") == "[{left},{right}]"
+
+    _ = pass(right)
+    reply = join([left, right])
+    expect standing(reply.int_at("zones.0.id")) == "approved [1,2]"
+    expect reply.json_at("lapsed_inspections") == "[]"
+  })
+}
+
+test "one unapproved square keeps a joined zone from being approved, until it's split off" {
+  with_server(() => {
+    (zone, _) = finished_strip()
+    (left, right) = split_columns(zone, 0, 3, 1)
+    _ = pass(left)
+    reply = join([left, right])
+    joined = reply.int_at("zones.0.id")
+    expect standing(joined) == "finished []" and reply.json_at("lapsed_inspections") == "[1]"
+    expect manager().get("/inspections").json_at("items.0.stands_for") == "[]"
+
+    (again, last) = split_columns(joined, 0, 3, 1)
+    expect standing(again) == "approved [1]" and standing(last) == "finished []"
+  })
+}
+
+test "a new report ends its square's approval, and cleaning up doesn't bring that back" {
+  with_server(() => {
+    (zone, red) = finished_strip()
+    _ = pass(zone)
+    litter = log(red.lead, 3, 0).int_at("id")
+    expect standing(zone) == "in_progress []"
+
+    _ = red.lead.post("/reports/{litter}/clear", "")
+    _ = finish_area(red, 3, 0, 1, 1)
+    expect standing(zone) == "finished []"
+  })
+}
+
+test "a failure sends squares back, and stands for whichever zone has them" {
+  with_server(() => {
+    (zone, red) = finished_strip()
+    _ = pass(zone)
+    path = "/zones/{zone}/inspections"
+    expect refusal(manager().post(path, `{"passed":false,"redo":[{"x":4,"y":0}]}`))
+      == "400 square_outside"
+    expect manager().post(path, `{"passed":true,"redo":[{"x":0,"y":0}]}`).status() == 400
+    expect manager().post(path, `{"passed":false,"redo":[]}`).status() == 400
+    failure = manager().post(path, `{"passed":false,"redo":[{"x":3,"y":0}]}`).int_at("id")
+
+    (left, right) = split_columns(zone, 0, 2, 1)
+    expect standing(left) == "approved [1]" and standing(right) == "in_progress [{failure}]"
+    _ = finish_area(red, 3, 0, 1, 1)
+    expect standing(right) == "finished [{failure}]"
+
+    _ = manager().post("/zones/{left}/inspections", `{"passed":false}`)
+    expect manager().get("/zones/{left}").int_at("finished") == 0
+  })
+}
+
+test "a pass that races a join never approves squares that the inspector didn't walk" {
+  with_server(() => {
+    (zone, _) = finished_strip()
+    (left, right) = split_columns(zone, 0, 3, 1)
+    replies = simulate(only: [], () => tasks.map_index(2, i => {
+      if i == 0 { pass(left) } else { join([left, right]) }
+    }))
+
+    joined = manager().get("/zones/{replies[1].int_at("zones.0.id")}")
+    expect replies[0].status() is 201 | 404 and joined.text_at("state") == "finished"
+    expect joined.int_at("approved") == if replies[0].status() == 201 { 3 } else { 0 }
+  })
+}
