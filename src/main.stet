@@ -14,6 +14,7 @@ import ./crews
 import ./database
 import ./finishing
 import ./inspections
+import ./progress
 import ./redraws
 import ./reports
 import ./site
@@ -28,6 +29,7 @@ fn add_routes(edit router: http.Router<Text>) {
   reports.add_routes(edit router)
   finishing.add_routes(edit router)
   inspections.add_routes(edit router)
+  progress.add_routes(edit router)
   router.health("/healthz", () => true)
 }
 

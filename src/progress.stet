@@ -1,0 +1,93 @@
+// The landowner's view: what's cleared, and who is handling the rest.
+import json { Json }
+import sql { Row }
+import server/db { Tx }
+import server/http
+import server/verbs { Verbs }
+import ./access { Viewer }
+import ./handover { Hazard }
+import ./plots { State }
+import ./site
+import ./zones
+
+pub fn add_routes(edit router: http.Router<Text>) { router.query("GET /progress", show_progress) }
+
+data Progress is Json {
+  site: Text,
+  squares: Int,
+  finished: Int,
+  approved: Int,
+  hazards_without_crew: Int,
+  zones: List<ZoneProgress>,
+}
+
+data ZoneProgress {
+  id: Int,
+  name: Text,
+  state: State,
+  crew: Text?,
+  squares: Int,
+  finished: Int,
+  approved: Int,
+  litter_piles: Int,
+  hazards: List<Hazards>,
+}
+
+ZoneProgress is Json { writes_null = true }
+
+// A zone's open hazards of one kind that one crew has, or that are waiting for a crew.
+data Hazards { hazard: Hazard, crew: Text?, count: Int }
+Hazards is Json { writes_null = true }
+
+data CrewName is Row { id: Int, name: Text }
+data OpenReports is Row { zone_id: Int, hazard: Hazard?, crew_id: Int?, count: Int }
+
+fn show_progress(_: Viewer, edit tx: Tx) -> Progress {
+  name = site.load(edit tx).name
+  crew_names =
+    Map.of(tx.all<CrewName>("select * from {access.crews()}"), crew => (crew.id, copy crew.name))
+  open = tx.all<OpenReports>("""
+    select zone_id, hazard, crew_id, count(*)
+    from {access.reports()} join {access.squares()} using (x, y)
+    where status = 'open' group by zone_id, hazard, crew_id order by hazard, crew_id
+    """)
+
+  open_by_zone = open.group_by(reports => reports.zone_id)
+  parts = zones.load_all(edit tx)
+    .map(zone => describe(zone, open_by_zone.get(zone.id.value) else [], crew_names))
+
+  Progress {
+    site: name,
+    squares: parts.sum(zone => zone.squares),
+    finished: parts.sum(zone => zone.finished),
+    approved: parts.sum(zone => zone.approved),
+    hazards_without_crew: open
+      .filter(reports => reports.hazard is not none and reports.crew_id is none)
+      .sum(reports => reports.count),
+    zones: parts,
+  }
+}
+
+fn describe(zone: zones.Zone, open: [OpenReports], crew_names: Map<Int, Text>) -> ZoneProgress {
+  var litter_piles = 0, hazards = List<Hazards>()
+  for reports in open {
+    if reports.hazard is some(hazard) {
+      crew = reports.crew_id.map(id => copy crew_names[id])
+      hazards.push(Hazards { hazard, crew, count: reports.count })
+    } else {
+      litter_piles += reports.count
+    }
+  }
+
+  ZoneProgress {
+    id: zone.id.value,
+    name: zone.name,
+    state: zone.state,
+    crew: zone.crew_id.map(id => copy crew_names[id]),
+    squares: zone.squares,
+    finished: zone.finished,
+    approved: zone.approved,
+    litter_piles,
+    hazards,
+  }
+}
