@@ -9,6 +9,7 @@ test "only a manager hands out tokens, and a replaced or revoked one stops worki
     (ann, bo) = (add_person("ann", "inspector"), add_person("bo", "landowner"))
     expect ann.get("/crews").status() == 200 and anonymous().get("/crews").status() == 401
     expect ann.post("/accounts/2/token", "").status() == 403
+    expect ann.delete("/accounts/3/token").status() == 403
     expect manager().post("/accounts/2/token", "").status() == 201
     expect ann.get("/crews").status() == 401 and bo.get("/crews").status() == 200
     expect manager().delete("/accounts/3/token").status() == 204
