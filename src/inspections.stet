@@ -15,7 +15,12 @@ import ./zones
 
 pub fn add_routes(edit router: http.Router<Text>) {
   router.query("GET /inspections", list_inspections)
-  router.change("POST /zones/:id/inspections", inspect)
+
+  // This leaves room to send back each square of the largest site.
+  router.with(
+    http.Options { max_body: 4 << 20 },
+    large => large.change("POST /zones/:id/inspections", inspect),
+  )
 }
 
 // `zone_id` and `zone_name` are as they were at the time, and `stands_for` has today's zones.

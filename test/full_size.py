@@ -1,0 +1,114 @@
+#!/usr/bin/env python3
+"""Runs a morning on the largest site, through two copies of the built server."""
+import http.client
+import json
+import os
+import subprocess
+import time
+from concurrent.futures import ThreadPoolExecutor
+
+SIDE = 200
+REPORTS = int(os.environ.get("REPORTS", 1000))
+MANAGER = "a token for the full-size test"
+PORTS = [int(os.environ["PORT"]) + i for i in range(2)]
+
+
+def call(method, path, body=None, token=MANAGER, server=0):
+    connection = http.client.HTTPConnection("127.0.0.1", PORTS[server], timeout=120)
+    headers = {"authorization": f"Bearer {token}", "content-type": "application/json"}
+    connection.request(method, path, None if body is None else json.dumps(body), headers)
+    reply = connection.getresponse()
+    text = reply.read()
+    connection.close()
+    assert reply.status < 300, (method, path, reply.status, text)
+    return json.loads(text) if text.startswith(b"{") else None
+
+
+def timed(what, *request, **options):
+    start = time.monotonic()
+    reply = call(*request, **options)
+    print(f"{time.monotonic() - start:6.2f} s  {what}", flush=True)
+    return reply
+
+
+def wait_until_up(server):
+    for _ in range(300):
+        try:
+            return call("GET", "/crews", server=server)
+        except ConnectionError:
+            time.sleep(0.1)
+    raise TimeoutError("the server didn't start")
+
+
+def hire(name, training):
+    crew = call("POST", "/crews", {"name": name, "training": training})["id"]
+    lead = call("POST", "/accounts", {"name": name, "role": "lead", "crew_id": crew})["id"]
+    return crew, call("POST", f"/accounts/{lead}/token")["token"]
+
+
+def redraw(what, old, new):
+    body = {"replaces": [zone["id"] for zone in old], "zones": new}
+    return timed(what, "POST", "/redraws", body)["zones"]
+
+
+def morning():
+    (red, red_lead), (blue, _) = hire("Red", ["gas"]), hire("Blue", [])
+    site = timed("lay out", "POST", "/site", {"name": "Meadow", "width": SIDE, "height": SIDE})
+    call("PUT", f"/zones/{site['id']}/crew", {"crew_id": red})
+    everywhere = {"x": 0, "y": 0, "width": SIDE, "height": SIDE}
+    timed("finish it all", "POST", "/squares/finish", everywhere, token=red_lead)
+    timed("pass it all", "POST", f"/zones/{site['id']}/inspections", {"passed": True})
+    assert len(timed("list its squares", "GET", f"/zones/{site['id']}/squares")["items"]) == SIDE**2
+
+    # Leads log reports through both servers, while the manager splits the site under them.
+    def log(i):
+        kind = {"kind": "hazard", "hazard": "gas"} if i % 2 else {"kind": "litter"}
+        at = {"x": i % SIDE, "y": i // SIDE % SIDE}
+        call("POST", "/reports", at | kind, token=red_lead, server=i % 2)
+
+    with ThreadPoolExecutor(8) as pool:
+        start = time.monotonic()
+        logged = pool.map(log, range(REPORTS))
+        corner = {"name": "Corner", "areas": [{"x": 0, "y": 0, "width": 10, "height": 10}]}
+        zones = redraw("split while reports come in", [site], [corner, {"name": "Rest"}])
+        list(logged)
+        print(f"{time.monotonic() - start:6.2f} s  log {REPORTS} reports")
+
+    timed("change crews", "PUT", f"/zones/{zones[1]['id']}/crew", {"crew_id": blue})
+    singles = [{"name": "n" * 100, "areas": [{"x": x, "y": y}]} for y in range(SIDE) for x in range(SIDE)]
+    zones = redraw("a zone for each square", zones, singles)
+    clean = SIDE**2 - min(REPORTS, SIDE**2)
+    assert sum(zone["state"] == "approved" for zone in zones) == clean
+    assert len(timed("progress", "GET", "/progress", server=1)["zones"]) == SIDE**2
+    assert len(timed("zones", "GET", "/zones")["items"]) == SIDE**2
+    assert len(timed("inspections", "GET", "/inspections")["items"][0]["stands_for"]) == clean
+    assert sum(timed("map", "GET", "/site")["zone_ids"], []) == [zone["id"] for zone in zones]
+
+    [whole] = redraw("join them all", zones, [{"name": "Meadow"}])
+    assert (whole["crew_id"], whole["state"], whole["approved"]) == (blue, "in_progress", clean)
+    [shown] = call("GET", "/progress")["zones"]
+    assert shown["hazards"] == [{"hazard": "gas", "crew": "Red", "count": REPORTS // 2}]
+    assert shown["litter_piles"] == REPORTS - REPORTS // 2
+
+    timed("withdraw training", "PUT", f"/crews/{red}/training", {"training": []})
+    assert call("GET", "/progress")["hazards_without_crew"] == REPORTS // 2
+    redo = [{"x": x, "y": y} for y in range(SIDE) for x in range(SIDE)]
+    timed("fail it all", "POST", f"/zones/{whole['id']}/inspections", {"passed": False, "redo": redo})
+    assert call("GET", "/progress")["finished"] == 0
+
+
+servers = []
+try:
+    for number, port in enumerate(PORTS):
+        settings = os.environ | {"ADMIN_TOKEN": MANAGER, "PORT": str(port)}
+        with open(f"server{number}.log", "w") as log_file:
+            servers.append(subprocess.Popen([os.environ["PROGRAM"]], env=settings, stderr=log_file))
+        wait_until_up(number)
+    morning()
+except BaseException:
+    subprocess.run("grep -v audit: server*.log | tail -20", shell=True)
+    raise
+finally:
+    for server in servers:
+        server.terminate()
+        server.wait()
