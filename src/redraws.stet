@@ -50,7 +50,7 @@ fn redraw(_: Manager, edit tx: Tx, wanted: Redraw) -> Created<Redrawn> {
       covered_by: squares.map(square => old_zones[ground[square].zone_id].crew_id),
       finished_by: squares.map(square => ground[square].finished_by),
     )
-    NewZone { name: wanted.zones[i].name, crew_id, squares }
+    NewZone { name: wanted.zones[i].name, crew_id, patch: patches[i] }
   })
 
   ids = zones.add(edit tx, turn, new_zones)

@@ -38,7 +38,8 @@ fn lay_out_site(_: Manager, edit tx: Tx, new: NewSite) -> Created<Zone> {
 
   tx.insert(turn.site(), new)
   squares = Area { x: 0, y: 0, width: new.width, height: new.height }.squares()
-  ids = zones.add(edit tx, turn, [NewZone { name: new.name, crew_id: none, squares }])
+  patch = grid.patch_around(squares[0], Set.of(squares))
+  ids = zones.add(edit tx, turn, [NewZone { name: new.name, crew_id: none, patch }])
   Created(zones.load(edit tx, ids[0]))
 }
 

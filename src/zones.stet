@@ -9,7 +9,7 @@ import server/verbs { Verbs }
 import ./access { Manager, Turn, Viewer, Zones }
 import ./crews
 import ./dispatch
-import ./grid { Square }
+import ./grid { Patch, Square }
 import ./plots { Plot, State }
 
 pub fn add_routes(edit router: http.Router<Text>) {
@@ -33,7 +33,7 @@ fn find_several(edit tx: Tx, ids: [Int]) -> List<ZoneRow> {
   tx.all<ZoneRow>("select * from {access.zones()} where id = any({ids}) order by id")
 }
 
-pub data NewZone { name: Text, crew_id: Int?, squares: List<Square> }
+pub data NewZone { name: Text, crew_id: Int?, patch: Patch }
 data Placement is Row { square: Square, zone_id: Int }
 
 // Saves the zones, and returns their ids in the same order. A square that's already on the site
@@ -50,7 +50,7 @@ pub fn add(edit tx: Tx, turn: Turn, new: [NewZone]) -> List<Int> {
 
   var placements = List<Placement>()
   for i, zone in new {
-    for square in zone.squares { placements.push(Placement { square, zone_id: ids[i] }) }
+    for square in zone.patch.squares { placements.push(Placement { square, zone_id: ids[i] }) }
   }
 
   _ = tx.insert_all(
