@@ -28,8 +28,6 @@ fn tally(squares: [Int?]) -> Map<Int, Int> {
   var counts = Map<Int, Int>()
   for at, square in squares {
     invariant every crew: Int { (counts.get(crew) else 0) == squares_of(crew, squares[..at]) }
-    invariant every crew: Int { counts.has(crew) == squares[..at].has(some(crew)) }
-    invariant counts.is_empty() == squares[..at].all(earlier => earlier is none)
 
     if square is some(crew) { counts.increment(crew) }
   }

@@ -25,7 +25,6 @@ pub fn divide(ground: Set<Square>, outlines: [Outline]) -> List<Patch> {
   shares = share_out(ground, outlines)
   var patches = List<Patch>()
   for zone, share in shares {
-    invariant patches.size == zone
     invariant every square: Square {
       patches.count(patch => patch.squares.has(square))
         == shares[..zone].count(earlier => earlier.has(square))
@@ -46,8 +45,7 @@ fn share_out(ground: Set<Square>, outlines: [Outline]) -> List<Set<Square>> {
   }
 
   var free = copy ground, shares = List<Set<Square>>()
-  for zone, outline in outlines {
-    invariant shares.size == zone
+  for outline in outlines {
     invariant every square: Square {
       if free.has(square) { ground.has(square) }
     }

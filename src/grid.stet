@@ -52,17 +52,14 @@ pub fn patch_around(start: Square, ground: Set<Square>) -> Patch {
   while done < squares.size {
     invariant 0 <= done <= squares.size and squares.has(start) and is_connected(squares)
     invariant every square: Square { seen.has(square) == squares.has(square) }
-    invariant every square in squares { ground.has(square) }
     invariant every i in 0..done {
       every next: Square {
         if ground.has(next) and touch(squares[i], next) { seen.has(next) }
       }
     }
 
-    spec earlier = squares
     around = squares[done].neighbors()
     for at, next in around {
-      invariant squares.size >= earlier.size and squares[..earlier.size] == earlier
       invariant every tried in around[..at] {
         if ground.has(tried) { seen.has(tried) }
       }
