@@ -14,3 +14,17 @@
 5. A redrawn zone goes to the crew that already covered most of it.
 6. A redraw loses no report and no finished work. Each report is in the zone that has its square.
 7. The landowner is never shown a square as cleared while litter or a hazard is open on it.
+
+## Other rules
+- A database holds one site. It's a rectangle of up to 200 by 200 squares, and can't be resized. That limit lets any request take in the whole site.
+- A redrawn zone always gets a new id, even if its shape is the same. A request that names an old id is refused, so nobody approves or redraws ground that they haven't seen.
+- If crews covered the same number of squares, the one that finished more of the zone gets it, and then the one that was added first. Squares that had no crew don't count, and a zone made only of those has no crew.
+- A crew may have any number of zones. Crews' names are unique, and zones' names needn't be.
+- The areas in a redraw mustn't overlap, even within one zone.
+- A new report makes its square unfinished and unapproved. Clearing or dismissing the report doesn't undo that.
+- Finishing a square again changes nothing, so the first crew keeps the credit.
+- A failed inspection makes the squares that it names unfinished and unapproved, and leaves the others as they were. It stands for any zone that has one of them, until that square is inspected again.
+- A crew that loses a training loses those hazards at once, even hand-picked ones.
+- A waiting hazard only goes to another zone's crew if a manager picks that crew.
+- Everyone who's signed in may read everything except the accounts, including the notes on reports and inspections.
+- Crews, accounts, reports and inspections are never deleted. Revoking the first account's token doesn't affect ADMIN_TOKEN.

@@ -1,3 +1,64 @@
 # Cleanup zones
 
-An HTTP service, on Postgres, for cleaning up a festival site. SPEC.md says what it's for.
+An HTTP service, on Postgres, for cleaning up a festival site. The manager splits and joins zones on a grid, while crew leads log litter, hazards and finished squares. After each redraw, the service moves the reports, gives each zone the crew that covered most of it, and works out which inspections still stand. The landowner sees what's cleared and who has the rest. NOTES.md has the open questions and the finer rules.
+
+## Running it
+`stet release` builds it into out/. It needs Postgres 14 or later, and makes its own tables.
+
+    export DATABASE_URL=postgres://…                # an empty database
+    export ADMIN_TOKEN=$(openssl rand -hex 16)      # the first manager's token
+    out/main &                                      # listens on HOST and PORT, or 127.0.0.1:8080
+
+Lay out a site, give it to a crew, log a hazard, split off the dirty corner, and look:
+
+    api() { curl -s "127.0.0.1:8080$@" -H "Authorization: Bearer $ADMIN_TOKEN"; echo; }
+    api /site --json '{"name": "Meadow", "width": 6, "height": 4}'
+    api /crews --json '{"name": "Red", "training": ["gas"]}'
+    api /zones/1/crew -X PUT --json '{"crew_id": 1}'
+    api /reports --json '{"x": 1, "y": 1, "kind": "hazard", "hazard": "sharps"}'
+    api /redraws --json '{"replaces": [1], "zones": [
+      {"name": "Main stage", "areas": [{"x": 0, "y": 0, "width": 2, "height": 2}]},
+      {"name": "Camping"}]}'
+    api /progress
+
+Add the crew's lead, and get their token:
+
+    api /accounts --json '{"name": "Ann", "role": "lead", "crew_id": 1}'
+    api /accounts/2/token -X POST
+
+## Routes
+The roles are `manager`, `inspector`, `lead` and `landowner`. Squares are counted from 0. An *area* is `{x, y, width, height}`, whose width and height are 1 if left out.
+
+| Route | Who | What it does |
+|-|-|-|
+| `POST /site` | manager | Lays out `{name, width, height}`, once, as one zone |
+| `POST /redraws` | manager | Replaces the zones in `replaces` with `zones`, each `{name, areas}`, on the same ground. One may leave out `areas` and take the rest, so a join is `{"replaces": [2, 3], "zones": [{"name": "Both"}]}`. Replies with the new `zones` and the `lapsed_inspections` |
+| `PUT /zones/:id/crew` | manager | Gives the zone to `{crew_id}`, which may be null |
+| `POST /crews`, `PUT /crews/:id/training` | manager | Adds `{name, training}`, or replaces its `{training}`, a list of hazards |
+| `POST /reports` | all but the landowner | Logs `{x, y, kind, hazard, note}`. The kind is `litter` or `hazard`. A hazard is `sharps`, `biological`, `chemical`, `gas`, `electrical`, `structural` or `unidentified` |
+| `PUT /reports/:id/crew` | manager | Hand-picks a trained `{crew_id}` for a hazard. Null undoes that |
+| `POST /reports/:id/clear` | lead of the report's crew | Closes it as dealt with |
+| `POST /reports/:id/dismiss` | manager | Closes it as a mistake |
+| `POST /squares/finish` | lead of the zone's crew | Finishes an area that has no open report |
+| `POST /zones/:id/inspections` | inspector, manager | Records `{passed, note, redo}`. Only a finished zone can pass. A failure sends back the `{x, y}` squares in `redo`, or else the whole zone |
+| `GET /progress` | all | Each zone's state (`in_progress`, `finished` or `approved`), crew, litter and hazards, and who has those |
+| `GET /site` | all | The map, as `zone_ids[y][x]` |
+| `GET /zones`, `/zones/:id`, `/zones/:id/squares` | all | Zones, with the inspections that stand for them, and their squares |
+| `GET /reports`, `/reports/:id` | all | Filter by `zone_id`, `crew_id`, `kind`, `status` (`open`, `cleared` or `dismissed`) and `has_crew` |
+| `GET /crews`, `/inspections` | all | An inspection lists the zones that it `stands_for` now |
+| `GET` and `POST /accounts`, `POST` and `DELETE /accounts/:id/token` | manager | Lists and adds `{name, role, crew_id}`, and issues and revokes tokens |
+
+Litter goes to its zone's crew. A hazard goes to the first of these that's trained for it: a hand-picked crew, the zone's crew, and the crew that already has it. Otherwise it waits with no crew.
+
+Reports, inspections, crews and accounts come in pages: pass a reply's `next` as `?after=`. A write that's repeated with the same `Idempotency-Key` header is only done once, except for issuing a token. A refusal is `{"error": …}`, often with a `code`.
+
+## What's proved, and what isn't
+**Proved,** for the functions that make each decision:
+- A redraw that's accepted puts each square of the old zones in exactly one new zone, and takes in no other square. Each new zone is one connected patch. That a sound redraw is accepted, and comes out as it was drawn, is only tested.
+- A zone is approved if and only if all its squares are, and is never shown as done while one is unfinished. An inspection that passed only stands for a zone that's approved all over.
+- The crew that's chosen for a hazard is trained for it, and a hazard doesn't wait if its zone's crew or the crew that has it is trained. The order among trained crews is only tested.
+- A redrawn zone's crew covered some of it, and no crew covered more. It only has no crew if none of it had one. Ties are only tested.
+
+**Checked by the database at every write:** each square has one zone that exists, an open hazard's crew has the training, a finished square has no open report, and an approved square is finished.
+
+**Only tested:** loading the facts for those decisions and saving their answers, which includes that reports and finished work follow their squares. So are roles, retries and requests that race. The server is compared with a plain model over random mornings, and test/full_size.py runs a 200 by 200 site through two copies of it. There a redraw of the whole site takes about two seconds, and other writes wait for it.
