@@ -75,7 +75,7 @@ pub fn patch_around(start: Square, ground: Set<Square>) -> Patch {
 
 // A rectangle of squares, whose top left one is at x and y.
 pub data Area { x: Coordinate, y: Coordinate, width: Side = 1, height: Side = 1 }
-  where x + width <= max_side and y + height <= max_side
+  where x + width <= max_side and y + height <= max_side, "goes past the edge of the site"
 
 pub Area is Json
 
