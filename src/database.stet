@@ -113,5 +113,15 @@ pub Migrations is db.Schema {
             check (not is_approved or (finished_by is not null and inspection_id is not null))
         """,
     ),
+    db.step(
+      "approval_matches_verdict",
+      """
+        alter table inspection add unique (id, passed);
+        alter table square
+          drop constraint square_inspection_id_fkey,
+          add constraint approval_matches_verdict
+            foreign key (inspection_id, is_approved) references inspection (id, passed)
+        """,
+    ).ignorable(),
   ]
 }
