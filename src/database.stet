@@ -2,6 +2,7 @@
 import server/db
 import server/db_rules
 import server/idempotency_sql
+import ./triggers
 
 pub type Migrations {}
 
@@ -123,5 +124,7 @@ pub Migrations is db.Schema {
             foreign key (inspection_id, is_approved) references inspection (id, passed)
         """,
     ).ignorable(),
+    triggers.note_zone_changes,
+    triggers.redraw_only_moves_squares,
   ]
 }

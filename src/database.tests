@@ -4,7 +4,8 @@ import sql
 import server/scenarios
 import server/test_db
 import ./scenes {
-  finish_area, give_zone, hire_crew, lay_out, log, manager, pass, server_keys, with_server,
+  finish_area, give_zone, hire_crew, lay_out, log, manager, pass, server_keys, site_map,
+  split_columns, with_server,
 }
 
 with scenarios, Keys, keys.KeyChecks = server_keys()
@@ -59,5 +60,56 @@ test "a square is approved just if its inspection passed" {
     expect outcome(["update square set inspection_id = 9 where x = 1"]) == rule
     expect outcome(["update inspection set passed = false where id = 1"]) == rule
     expect outcome(["update square set inspection_id = null, is_approved = false"]) == "saved"
+  })
+}
+
+// Zones 2 and 3 are the halves of a strip of four squares. Crew 1 has finished both, and zone 2 has
+// passed inspection 1.
+fn with_halves(scene: fn()) {
+  with_server(() => {
+    (whole, red, _) = (lay_out(4, 1), hire_crew("Red"), hire_crew("Blue"))
+    give_zone(whole, red)
+    _ = finish_area(red, 0, 0, 4, 1)
+    _ = pass(split_columns(whole, 0, 2, 1).0)
+    scene()
+  })
+}
+
+const add_zone: Sql = "insert into zone (id, name) values (9, 'New')"
+const drop_right: Sql = "delete from zone where id = 3"
+const move_right: Sql = "update square set zone_id = 9 where x >= 2"
+
+test "a zone that isn't replaced neither gains nor loses a square" {
+  with_halves(() => {
+    rule = "zone_keeps_its_shape"
+    expect outcome(["update square set zone_id = 2 where x >= 2", drop_right]) == rule
+    expect outcome(["insert into square (x, y, zone_id) values (0, 1, 2)"]) == rule
+    expect outcome([add_zone, "update square set zone_id = 9 where x >= 1", drop_right]) == rule
+
+    expect outcome([add_zone, move_right, drop_right]) == "saved"
+    expect site_map() == "[[2,2,9,9]]" and test_db.rows("select * from zone_change").is_empty()
+  })
+}
+
+test "a redraw can't change approval, finished work or another zone, before or after it moves squares" {
+  with_halves(() => {
+    rule = "redraw_only_moves_squares"
+    extras: List<Sql> = [
+      "update square set inspection_id = null, is_approved = false where x = 0",
+      "update square set finished_by = null where x = 3",
+      "update square set finished_by = 2 where x = 3",
+      "update square set inspection_id = 1, is_approved = true where x >= 2",
+      "update zone set crew_id = 2 where id = 2",
+    ]
+    for extra in extras {
+      expect outcome([extra, add_zone, move_right, drop_right]) == rule
+      expect outcome([add_zone, move_right, drop_right, extra]) == rule
+    }
+
+    in_one_go: Sql = "update square set zone_id = 9, finished_by = null where x >= 2"
+    expect outcome([add_zone, in_one_go, drop_right]) == rule
+
+    // Without the redraw, and in this order, each is a fair change.
+    for extra in extras { expect outcome([extra]) == "saved" }
   })
 }

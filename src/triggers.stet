@@ -1,0 +1,105 @@
+// Migrations that make the database refuse a commit which breaks a rule about zones.
+//
+// These aren't steps of server/db_rules, which checks a row at a time. With those, a redraw of the
+// largest site took six times as long, or ran out of time. Here each statement notes the zones that
+// it changed, and they're checked together.
+import server/db
+
+// A transaction only sees its own notes, and deletes them as it commits. Each says that some zones
+// were `added` or `edited`, `gained` or `lost` squares, or had squares `worked` on.
+//
+// 23R01 is the code of a broken rule in server/db_rules, so the request gets a 500 and the log
+// names the rule. Old and new rows are compared by `except`, since they have no index for a join to
+// use.
+pub const note_zone_changes = db.step(
+  "note_zone_changes",
+  """
+    create function break_rule(rule text) returns void language plpgsql as $$ begin
+      raise using errcode = '23R01', constraint = rule,
+        message = 'the transaction would break the rule ' || rule;
+    end $$;
+
+    create table zone_change (kind text not null, zone_ids bigint[] not null);
+
+    create function note_zones(kind text, zone_ids bigint[]) returns void language plpgsql as $$ begin
+      if cardinality(zone_ids) > 0 then insert into zone_change values (kind, zone_ids); end if;
+    end $$;
+
+    create function forget_zone_changes() returns trigger language plpgsql as $$ begin
+      delete from zone_change;
+      return null;
+    end $$;
+    create constraint trigger forget after insert on zone_change
+      initially deferred for each row execute function forget_zone_changes();
+
+    create function note_written_zones() returns trigger language plpgsql as $$ begin
+      perform note_zones(tg_argv[0], array(select id from new_rows));
+      return null;
+    end $$;
+    create trigger note_added after insert on zone
+      referencing new table as new_rows execute function note_written_zones('added');
+    create trigger note_edited after update on zone
+      referencing new table as new_rows execute function note_written_zones('edited');
+
+    create function note_added_squares() returns trigger language plpgsql as $$ begin
+      perform note_zones('gained', array(select distinct zone_id from new_rows));
+      return null;
+    end $$;
+    create trigger note_added after insert on square
+      referencing new table as new_rows execute function note_added_squares();
+
+    create function note_edited_squares() returns trigger language plpgsql as $$ begin
+      perform note_zones('gained', array(select distinct zone_id from (
+        select x, y, zone_id from new_rows except select x, y, zone_id from old_rows) as moved));
+      perform note_zones('lost', array(select distinct zone_id from (
+        select x, y, zone_id from old_rows except select x, y, zone_id from new_rows) as moved));
+      if exists (
+        select x, y, finished_by, inspection_id, is_approved from new_rows except
+        select x, y, finished_by, inspection_id, is_approved from old_rows
+      ) then
+        perform note_zones('worked', array(select distinct zone_id from new_rows));
+      end if;
+      return null;
+    end $$;
+    create trigger note_edited after update on square
+      referencing old table as old_rows new table as new_rows execute function note_edited_squares()
+    """,
+).ignorable()
+
+// A zone only gains squares in the transaction that adds it, and only loses them in the one that
+// deletes it. So a transaction that moves a square is one that adds a zone, and that can't also
+// finish, approve or send back a square, or change the name or the crew of a zone that's saved.
+pub const redraw_only_moves_squares = db.step(
+  "redraw_only_moves_squares",
+  """
+    create function check_gainers_are_new() returns trigger language plpgsql as $$ begin
+      if exists (
+        select unnest(new.zone_ids) except select unnest(zone_ids) from zone_change where kind = 'added'
+      ) then
+        perform break_rule('zone_keeps_its_shape');
+      end if;
+      return null;
+    end $$;
+    create trigger gainers_are_new after insert on zone_change
+      for each row when (new.kind = 'gained') execute function check_gainers_are_new();
+
+    create function check_losers_are_gone() returns trigger language plpgsql
+    set plan_cache_mode = force_custom_plan as $$ begin
+      if exists (select 1 from zone where id = any(new.zone_ids)) then
+        perform break_rule('zone_keeps_its_shape');
+      end if;
+      return null;
+    end $$;
+    create constraint trigger losers_are_gone after insert on zone_change
+      initially deferred for each row when (new.kind = 'lost') execute function check_losers_are_gone();
+
+    create function check_redraw_is_alone() returns trigger language plpgsql as $$ begin
+      if (select bool_or(kind = 'added') and bool_or(kind in ('edited', 'worked')) from zone_change) then
+        perform break_rule('redraw_only_moves_squares');
+      end if;
+      return null;
+    end $$;
+    create trigger redraw_is_alone after insert on zone_change
+      for each row execute function check_redraw_is_alone()
+    """,
+).ignorable()
