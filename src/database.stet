@@ -126,5 +126,6 @@ pub Migrations is db.Schema {
     ).ignorable(),
     triggers.note_zone_changes,
     triggers.redraw_only_moves_squares,
+    triggers.zone_is_one_patch,
   ]
 }

@@ -1,4 +1,5 @@
 // These go around the routes, to show that the database would stop one that broke a rule.
+import error
 import keys
 import sql
 import server/scenarios
@@ -10,14 +11,19 @@ import ./scenes {
 
 with scenarios, Keys, keys.KeyChecks = server_keys()
 
-// Sends the statements in one transaction. Returns "saved", or the name of the rule that refused
-// them, so that one rule can't cover for the loss of another.
+// Tests name the rule that refuses each write, so that one rule can't cover for the loss of
+// another.
+fn rule_in(refusal: error.Error) -> Text {
+  "{refusal.detail()}".trim_suffix(")").words().last() else panic("an error has a message")
+}
+
+// Sends the statements in one transaction. Returns "saved", or the rule that refused them.
 fn outcome(statements: [Sql]) -> Text {
   with db.Pool = db.new_pool(), db.Db = test_db.of_scene() {
-    db.transaction(
-      tx => for statement in statements { tx.execute(db.unchecked(statement)) }
-    ) catch e {
-      return "{e.detail()}".trim_suffix(")").words().last() else panic("an error has a message")
+    db.transaction(tx => {
+      for statement in statements { tx.execute(db.unchecked(statement)) }
+    }) catch e {
+      return rule_in(e)
     }
   }
 
@@ -111,5 +117,29 @@ test "a redraw can't change approval, finished work or another zone, before or a
 
     // Without the redraw, and in this order, each is a fair change.
     for extra in extras { expect outcome([extra]) == "saved" }
+  })
+}
+
+// Replaces every zone of a site that's three squares wide. The picture has a digit for each square.
+fn redraw_as(picture: Str) -> Text {
+  last = manager().get("/zones").int_at("items.0.id") + 10
+  zone_id: Sql = "{last} + substr({picture}, y * 4 + x + 1, 1)::int"
+  outcome([
+    "insert into zone (id, name) select distinct {zone_id}, 'New' from square",
+    "update square set zone_id = {zone_id}",
+    "delete from zone where id <= {last}",
+  ])
+}
+
+test "a zone is one connected patch" {
+  with_server(() => {
+    _ = lay_out(3, 3)
+    expect outcome([add_zone]) == "zone_has_squares"
+
+    in_pieces = ["121 121 121", "111 222 111", "122 212 222", "112 221 331", "122 222 221"]
+    for picture in in_pieces { expect redraw_as(picture) == "zone_is_one_patch" }
+    for picture in ["111 121 111", "121 121 111", "112 212 222", "211 221 111", "123 456 789"] {
+      expect redraw_as(picture) == "saved"
+    }
   })
 }

@@ -103,3 +103,46 @@ pub const redraw_only_moves_squares = db.step(
       for each row execute function check_redraw_is_alone()
     """,
 ).ignorable()
+
+// Walks from one square of each new zone, and has to reach all the others. A zone keeps its shape,
+// so this needs no lock, and is never checked again. The last line checks the zones already saved.
+//
+// The walk looks squares up in `ground`, and not in their table, so that its speed doesn't depend
+// on which index Postgres chooses.
+pub const zone_is_one_patch = db.step(
+  "zone_is_one_patch",
+  """
+    create function check_patches() returns trigger language plpgsql
+    set plan_cache_mode = force_custom_plan set jit = off as $$
+    declare
+      ground jsonb;
+      squares bigint;
+    begin
+      if exists (
+        select id from zone where id = any(new.zone_ids) except
+        select zone_id from square where zone_id = any(new.zone_ids)
+      ) then
+        perform break_rule('zone_has_squares');
+      end if;
+
+      select jsonb_object_agg(x || ',' || y, zone_id), count(*) into ground, squares
+      from square where zone_id = any(new.zone_ids);
+      if squares <> (
+        with recursive reached (zone_id, x, y) as (
+          select distinct on (zone_id) zone_id, x, y from square where zone_id = any(new.zone_ids)
+          union
+          select zone_id, x + dx, y + dy
+          from reached, (values (1, 0), (-1, 0), (0, 1), (0, -1)) as step (dx, dy)
+          where zone_id = (ground -> ((x + dx) || ',' || (y + dy)))::bigint)
+        select count(*) from reached
+      ) then
+        perform break_rule('zone_is_one_patch');
+      end if;
+      return null;
+    end $$;
+    create constraint trigger zones_are_patches after insert on zone_change
+      initially deferred for each row when (new.kind = 'added') execute function check_patches();
+
+    select note_zones('added', array(select id from zone))
+    """,
+).ignorable()

@@ -96,6 +96,12 @@ def morning():
     timed("fail it all", "POST", f"/zones/{whole['id']}/inspections", {"passed": False, "redo": redo})
     assert call("GET", "/progress")["finished"] == 0
 
+    # The longest walk that the database's check of a patch can be given: a zone that winds down the
+    # whole site, with a zone in each of its bends.
+    bends = [{"x": y // 2 % 2, "y": y, "width": SIDE - 1} for y in range(1, SIDE, 2)]
+    drawn = [{"name": "Snake"}] + [{"name": "Bend", "areas": [bend]} for bend in bends]
+    assert redraw("a winding zone", [whole], drawn)[0]["squares"] == SIDE**2 // 2 + SIDE // 2
+
 
 servers = []
 try:
