@@ -127,5 +127,6 @@ pub Migrations is db.Schema {
     triggers.note_zone_changes,
     triggers.redraw_only_moves_squares,
     triggers.zone_is_one_patch,
+    triggers.report_is_with_zones_crew,
   ]
 }

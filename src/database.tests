@@ -2,6 +2,7 @@
 import error
 import keys
 import sql
+import tasks
 import server/scenarios
 import server/test_db
 import ./scenes {
@@ -17,11 +18,16 @@ fn rule_in(refusal: error.Error) -> Text {
   "{refusal.detail()}".trim_suffix(")").words().last() else panic("an error has a message")
 }
 
-// Sends the statements in one transaction. Returns "saved", or the rule that refused them.
-fn outcome(statements: [Sql]) -> Text {
+// Sends the statements in one transaction. Returns "saved", or the rule that refused them. One that
+// `lingers` is checked a few round trips before it commits, so that another can overlap it.
+fn outcome(statements: [Sql], lingers: Bool = false) -> Text {
   with db.Pool = db.new_pool(), db.Db = test_db.of_scene() {
-    db.transaction(tx => {
+    db.read_committed(tx => {
       for statement in statements { tx.execute(db.unchecked(statement)) }
+      if lingers {
+        tx.execute("set constraints all immediate")
+        for _ in 0..5 { _ = tx.one<Int>("select 1") }
+      }
     }) catch e {
       return rule_in(e)
     }
@@ -141,5 +147,52 @@ test "a zone is one connected patch" {
     for picture in ["111 121 111", "121 121 111", "112 212 222", "211 221 111", "123 456 789"] {
       expect redraw_as(picture) == "saved"
     }
+  })
+}
+
+const misplaced: Str = "report_is_with_zones_crew"
+
+test "open litter is with its zone's crew, whichever of them changes" {
+  with_halves(() => {
+    _ = log(manager(), 3, 0)
+    expect outcome(["update report set crew_id = 2"]) == misplaced
+    expect outcome(["update report set crew_id = null"]) == misplaced
+    expect outcome(["update report set crew_id = 2, is_hand_picked = true"]) == misplaced
+    expect outcome(["insert into report (x, y, kind, note) values (3, 0, 'litter', '')"])
+      == misplaced
+    expect outcome(["update zone set crew_id = 2 where id = 3"]) == misplaced
+    expect outcome(["update zone set crew_id = null where id = 3"]) == misplaced
+    expect outcome([add_zone, move_right, drop_right]) == misplaced
+
+    expect outcome(["update zone set crew_id = 2 where id = 2"]) == "saved"
+    expect outcome([add_zone, move_right, drop_right, "update report set crew_id = null"])
+      == "saved"
+  })
+}
+
+test "a hazard that isn't hand-picked is with its zone's crew, if that's trained" {
+  with_halves(() => {
+    _ = log(manager(), 3, 0, :gas)
+    expect outcome(["insert into training values (2, 'gas'), (1, 'sharps')"]) == "saved"
+    expect outcome(["update zone set crew_id = 2 where id = 3"]) == misplaced
+    expect outcome(["update report set crew_id = 2"]) == "saved"
+
+    train_red: Sql = "insert into training values (1, 'gas')"
+    expect outcome([train_red]) == misplaced
+    expect outcome([train_red, "update report set is_hand_picked = true"]) == "saved"
+    expect outcome(["update report set is_hand_picked = false"]) == misplaced
+  })
+}
+
+test "two writes that take no turn can't leave litter with the wrong crew between them" {
+  with_halves(() => {
+    expect outcome(["update square set finished_by = null where x = 3"]) == "saved"
+    writes: List<Sql> = [
+      "insert into report (x, y, kind, note, crew_id) values (3, 0, 'litter', '', 1)",
+      "update zone set crew_id = 2 where id = 3",
+    ]
+
+    outcomes = tasks.map_index(2, i => outcome([writes[i]], lingers: true))
+    expect outcomes.sorted() == [misplaced, "saved"]
   })
 }

@@ -146,3 +146,59 @@ pub const zone_is_one_patch = db.step(
     select note_zones('added', array(select id from zone))
     """,
 ).ignorable()
+
+// Open litter is with its zone's crew. So is an open hazard, unless it's hand-picked or that crew
+// lacks the training. This catches a route that forgets to call dispatch.stet.
+//
+// The check waits for the turn, so at read committed it sees every write that came before, even if
+// its own transaction didn't take one. The last line checks the reports already saved.
+//
+// The settings keep a plan that suited a new, empty site from being used on a full one. They also
+// raise its estimated cost, so without `jit = off` each check would take 15 ms to compile.
+pub const report_is_with_zones_crew = db.step(
+  "report_is_with_zones_crew",
+  """
+    create function check_holder(held report) returns void language plpgsql
+    set enable_seqscan = off set jit = off as $$
+    declare
+      zone_crew bigint := (
+        select crew_id from zone where id = (select zone_id from square where x = held.x and y = held.y));
+    begin
+      if held.status = 'open' and held.crew_id is distinct from zone_crew and (
+        held.hazard is null or not held.is_hand_picked and exists (
+          select 1 from training where crew_id = zone_crew and hazard = held.hazard)
+      ) then
+        perform break_rule('report_is_with_zones_crew');
+      end if;
+    end $$;
+
+    create function check_written_report() returns trigger language plpgsql
+    set enable_seqscan = off set jit = off as $$ begin
+      perform 1 from turn for update;
+      perform check_holder(report) from report where id = new.id;
+      return null;
+    end $$;
+    create constraint trigger is_with_zones_crew after insert or update on report
+      initially deferred for each row when (new.status = 'open') execute function check_written_report();
+
+    create function check_reports_for_training() returns trigger language plpgsql as $$ begin
+      perform 1 from turn for update;
+      perform check_holder(report) from report where status = 'open' and hazard = new.hazard;
+      return null;
+    end $$;
+    create constraint trigger reports_follow after insert or update on training
+      initially deferred for each row execute function check_reports_for_training();
+
+    create function check_reports_in_zones() returns trigger language plpgsql
+    set plan_cache_mode = force_custom_plan set enable_nestloop = off set jit = off as $$ begin
+      perform 1 from turn for update;
+      perform check_holder(report) from report join square using (x, y)
+      where status = 'open' and zone_id = any(new.zone_ids);
+      return null;
+    end $$;
+    create constraint trigger reports_follow after insert on zone_change initially deferred
+      for each row when (new.kind in ('added', 'edited')) execute function check_reports_in_zones();
+
+    select note_zones('edited', array(select id from zone))
+    """,
+).ignorable()
