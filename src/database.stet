@@ -128,5 +128,15 @@ pub Migrations is db.Schema {
     triggers.redraw_only_moves_squares,
     triggers.zone_is_one_patch,
     triggers.report_is_with_zones_crew,
+    triggers.records_are_kept,
+    db_rules.on_insert(
+      "site_has_all_its_squares",
+      "site",
+      """
+        new.width * new.height = (
+          select count(*) from square
+          where square.x between 0 and new.width - 1 and square.y between 0 and new.height - 1)
+        """,
+    ).ignorable(),
   ]
 }

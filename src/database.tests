@@ -51,7 +51,10 @@ test "the database refuses a write that breaks a rule" {
     expect outcome(["delete from training"]) == "hazard_crew_is_trained"
     expect outcome(["update square set finished_by = 1 where x = 1"])
       == "open_report_keeps_square_unfinished"
-    expect outcome(["update report set x = 0"]) == "open_report_keeps_square_unfinished"
+    expect outcome([
+      "insert into report (x, y, kind, note, crew_id) values (0, 0, 'litter', '', 1)",
+    ]) == "open_report_keeps_square_unfinished"
+    expect outcome(["update report set x = 0"]) == "report_is_kept"
     expect outcome(["update square set is_approved = true"]) == "approval_is_earned"
   })
 }
@@ -70,7 +73,7 @@ test "a square is approved just if its inspection passed" {
     expect outcome(["update square set inspection_id = 2 where x = 0"]) == rule
     expect outcome(["update square set is_approved = false where x = 0"]) == rule
     expect outcome(["update square set inspection_id = 9 where x = 1"]) == rule
-    expect outcome(["update inspection set passed = false where id = 1"]) == rule
+    expect outcome(["update inspection set passed = false where id = 1"]) == "inspection_is_kept"
     expect outcome(["update square set inspection_id = null, is_approved = false"]) == "saved"
   })
 }
@@ -194,5 +197,31 @@ test "two writes that take no turn can't leave litter with the wrong crew betwee
 
     outcomes = tasks.map_index(2, i => outcome([writes[i]], lingers: true))
     expect outcomes.sorted() == [misplaced, "saved"]
+  })
+}
+
+test "a site is laid out with all of its squares" {
+  with_server(() => {
+    site: Sql = "insert into site (name, width, height) values ('Meadow', 2, 1)"
+    first: Sql = "insert into square (x, y, zone_id) values (0, 0, 9)"
+    below: Sql = "insert into square (x, y, zone_id) values (0, 1, 9)"
+    beside: Sql = "insert into square (x, y, zone_id) values (1, 0, 9)"
+    expect outcome([site, add_zone, first]) == "site_has_all_its_squares"
+    expect outcome([site, add_zone, first, below]) == "site_has_all_its_squares"
+    expect outcome([site, add_zone, first, beside]) == "saved"
+  })
+}
+
+test "no square, report or inspection is lost" {
+  with_halves(() => {
+    _ = log(manager(), 3, 0, :gas)
+    expect outcome(["delete from square where x = 2"]) == "square_is_kept"
+    expect outcome(["update square set y = 1 where x = 0"]) == "square_is_kept"
+    expect outcome(["update site set width = 5"]) == "site_is_kept"
+    expect outcome(["delete from site"]) == "site_is_kept"
+    expect outcome(["delete from report"]) == "report_is_kept"
+    expect outcome(["truncate report"]) == "report_is_kept"
+    expect outcome(["update report set kind = 'litter', hazard = null"]) == "report_is_kept"
+    expect outcome(["delete from inspection"]) == "inspection_is_kept"
   })
 }

@@ -202,3 +202,22 @@ pub const report_is_with_zones_crew = db.step(
     select note_zones('edited', array(select id from zone))
     """,
 ).ignorable()
+
+// The rules above take it that a square is never deleted, and stays where it is. A trigger's name
+// is that of its rule.
+pub const records_are_kept = db.step(
+  "records_are_kept",
+  """
+    create function refuse_write() returns trigger language plpgsql as $$ begin
+      perform break_rule(tg_name);
+    end $$;
+    create trigger site_is_kept before update of width, height or delete or truncate on site
+      execute function refuse_write();
+    create trigger square_is_kept before update of x, y or delete or truncate on square
+      execute function refuse_write();
+    create trigger report_is_kept before update of x, y, kind, hazard or delete or truncate on report
+      execute function refuse_write();
+    create trigger inspection_is_kept before update or delete or truncate on inspection
+      execute function refuse_write()
+    """,
+).ignorable()
