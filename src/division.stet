@@ -12,8 +12,51 @@ pub type Flaw =
   | empty(Int)
   | in_pieces(Int, Square)  // The square is cut off from the zone's first one.
 
+pub spec fn times_covered(areas: [Area], square: Square) -> Int {
+  areas.count(area => area.covers(square))
+}
+
+pub spec fn Outline.times_drawn(self, square: Square) -> Int {
+  claim result >= 0
+
+  if self is :areas(areas) { times_covered(areas, square) } else { 0 }
+}
+
+// How many areas have the square, in all of the outlines.
+pub spec fn times_drawn(outlines: [Outline], square: Square) -> Int {
+  outlines.sum(outline => outline.times_drawn(square))
+}
+
+// Whether the manager drew the square in this zone. If two zones ask for the rest, the first has
+// it.
+pub spec fn is_drawn_in(
+  zone: Int,
+  square: Square,
+  ground: Set<Square>,
+  outlines: [Outline],
+) -> Bool {
+  if outlines.find_where(outline => outline is :rest) == some(zone) {
+    ground.has(square) and times_drawn(outlines, square) == 0
+  } else {
+    outlines.get(zone) is some(outline) and outline.times_drawn(square) > 0
+  }
+}
+
 pub fn divide(ground: Set<Square>, outlines: [Outline]) -> List<Patch> {
   claim if succeeds { result.size == outlines.size }
+
+  // Each new zone comes out just as it was drawn, and no two areas overlap.
+  claim if succeeds {
+    every zone, patch in result {
+      every square: Square {
+        patch.squares.has(square) == is_drawn_in(zone, square, ground, outlines)
+      }
+    }
+  }
+
+  claim if succeeds {
+    every square: Square { times_drawn(outlines, square) <= 1 }
+  }
 
   // Each square of the ground is in exactly one new zone, and no other square is in any.
   claim if succeeds {
@@ -25,6 +68,11 @@ pub fn divide(ground: Set<Square>, outlines: [Outline]) -> List<Patch> {
   shares = share_out(ground, outlines)
   var patches = List<Patch>()
   for zone, share in shares {
+    invariant patches.size == zone
+    invariant every earlier, patch in patches {
+      every square: Square { patch.squares.has(square) == shares[earlier].has(square) }
+    }
+
     invariant every square: Square {
       patches.count(patch => patch.squares.has(square))
         == shares[..zone].count(earlier => earlier.has(square))
@@ -44,8 +92,32 @@ fn share_out(ground: Set<Square>, outlines: [Outline]) -> List<Set<Square>> {
     }
   }
 
+  claim if succeeds {
+    every zone, share in result {
+      every square: Square {
+        share.has(square) == is_drawn_in(zone, square, ground, outlines)
+      }
+    }
+  }
+
+  claim if succeeds {
+    every square: Square { times_drawn(outlines, square) <= 1 }
+  }
+
   var free = copy ground, shares = List<Set<Square>>()
-  for outline in outlines {
+  for at, outline in outlines {
+    invariant shares.size == at
+    invariant every zone, share in shares {
+      every square: Square {
+        share.has(square) == (outlines[zone].times_drawn(square) > 0)
+      }
+    }
+
+    invariant every square: Square {
+      times_drawn(outlines[..at], square)
+        == if ground.has(square) and not free.has(square) { 1 } else { 0 }
+    }
+
     invariant every square: Square {
       if free.has(square) { ground.has(square) }
     }
@@ -79,9 +151,25 @@ fn take_areas(edit free: Set<Square>, ground: Set<Square>, areas: [Area]) -> Set
     }
   }
 
+  claim if succeeds {
+    every square: Square {
+      times_covered(areas, square) == if result.has(square) { 1 } else { 0 }
+    }
+  }
+
   var taken = Set<Square>()
-  for area in areas {
-    for square in area.squares() {
+  for at, area in areas {
+    invariant every square: Square {
+      times_covered(areas[..at], square) == if taken.has(square) { 1 } else { 0 }
+    }
+
+    squares = area.squares()
+    for done, square in squares {
+      invariant every other: Square {
+        times_covered(areas[..at], other) + (if squares[..done].has(other) { 1 } else { 0 })
+          == if taken.has(other) { 1 } else { 0 }
+      }
+
       if not ground.has(square) { fail Flaw.outside(square) }
       if not free.swap_remove(square) { fail Flaw.drawn_twice(square) }
       taken.add(square)

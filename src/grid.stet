@@ -79,10 +79,29 @@ pub data Area { x: Coordinate, y: Coordinate, width: Side = 1, height: Side = 1 
 
 pub Area is Json
 
+pub spec fn Area.covers(self, square: Square) -> Bool {
+  @x <= square.x < @x + @width and @y <= square.y < @y + @height
+}
+
 pub fn Area.squares(self) -> List<Square> {
+  claim every square: Square { result.has(square) == @covers(square) }
+  claim result.all_distinct(square => square)
+
   var squares = List<Square>()
   for y in @y..@y + @height {
-    for x in @x..@x + @width { squares.push(Square { x, y }) }
+    invariant every square: Square { squares.has(square) == (@covers(square) and square.y < y) }
+    invariant squares.all_distinct(square => square)
+
+    for x in @x..@x + @width {
+      invariant every square: Square {
+        squares.has(square)
+          == (@covers(square) and (square.y < y or square.y == y and square.x < x))
+      }
+
+      invariant squares.all_distinct(square => square)
+
+      squares.push(Square { x, y })
+    }
   }
 
   squares
