@@ -42,16 +42,44 @@ pub spec fn is_drawn_in(
   }
 }
 
+// Whether the drawing really has this flaw.
+pub spec fn has_flaw(flaw: Flaw, ground: Set<Square>, outlines: [Outline]) -> Bool {
+  match flaw {
+    :outside(square) => times_drawn(outlines, square) > 0 and not ground.has(square)
+    :drawn_twice(square) => times_drawn(outlines, square) > 1
+    :left_out(square) => ground.has(square)
+      and times_drawn(outlines, square) == 0
+      and not outlines.any(outline => outline is :rest)
+    :empty(zone) => 0 <= zone < outlines.size
+      and every square: Square { not is_drawn_in(zone, square, ground, outlines) }
+    :in_pieces(zone, square) => is_drawn_in(zone, square, ground, outlines)
+      and every patch: Patch { not is_shaped_as(patch, zone, ground, outlines) }
+  }
+}
+
+pub spec fn is_shaped_as(
+  patch: Patch,
+  zone: Int,
+  ground: Set<Square>,
+  outlines: [Outline],
+) -> Bool {
+  every square: Square {
+    patch.squares.has(square) == is_drawn_in(zone, square, ground, outlines)
+  }
+}
+
 pub fn divide(ground: Set<Square>, outlines: [Outline]) -> List<Patch> {
+  claim never panics
+  claim terminates
+
+  // It only refuses a drawing for a flaw that's really there.
+  claim if fails flaw { has_flaw(flaw, ground, outlines) }
+
   claim if succeeds { result.size == outlines.size }
 
   // Each new zone comes out just as it was drawn, and no two areas overlap.
   claim if succeeds {
-    every zone, patch in result {
-      every square: Square {
-        patch.squares.has(square) == is_drawn_in(zone, square, ground, outlines)
-      }
-    }
+    every zone, patch in result { is_shaped_as(patch, zone, ground, outlines) }
   }
 
   claim if succeeds {
@@ -84,7 +112,35 @@ pub fn divide(ground: Set<Square>, outlines: [Outline]) -> List<Patch> {
   patches
 }
 
+// A redraw is accepted if its areas are on the ground and don't overlap, each square of the ground
+// is in a zone, and each zone has the shape of some patch.
+pub proof fn sound_redraw_is_accepted(ground: Set<Square>, outlines: [Outline], patches: [Patch]) {
+  require every square: Square {
+    times_drawn(outlines, square) <= if ground.has(square) { 1 } else { 0 }
+  }
+
+  require every square in ground {
+    any zone in 0..outlines.size { is_drawn_in(zone, square, ground, outlines) }
+  }
+
+  require patches.size == outlines.size
+  require every zone, patch in patches { is_shaped_as(patch, zone, ground, outlines) }
+
+  claim divide(ground, outlines) succeeds
+
+  prove every zone, patch in patches { is_drawn_in(zone, patch.squares[0], ground, outlines) }
+  prove every zone in 0..outlines.size { is_shaped_as(patches[zone], zone, ground, outlines) }
+  prove every zone in 0..outlines.size {
+    every square: Square {
+      outlines[zone].times_drawn(square) <= times_drawn(outlines, square)
+    }
+  }
+
+  prove every flaw: Flaw { not has_flaw(flaw, ground, outlines) } by { cases flaw }
+}
+
 fn share_out(ground: Set<Square>, outlines: [Outline]) -> List<Set<Square>> {
+  claim if fails flaw { has_flaw(flaw, ground, outlines) }
   claim if succeeds { result.size == outlines.size }
   claim if succeeds {
     every square: Square {
@@ -144,6 +200,15 @@ fn share_out(ground: Set<Square>, outlines: [Outline]) -> List<Set<Square>> {
 // This stops at the first square that isn't free, so the ground's size limits its work, however
 // many large areas it's sent.
 fn take_areas(edit free: Set<Square>, ground: Set<Square>, areas: [Area]) -> Set<Square> {
+  claim if fails flaw {
+    match flaw {
+      :outside(square) => times_covered(areas, square) > 0 and not ground.has(square)
+      :drawn_twice(square) => ground.has(square)
+        and times_covered(areas, square) > if (old free).has(square) { 1 } else { 0 }
+      else => false
+    }
+  }
+
   claim if succeeds {
     every square: Square {
       (old free).has(square) == (free.has(square) or result.has(square))
@@ -170,6 +235,11 @@ fn take_areas(edit free: Set<Square>, ground: Set<Square>, areas: [Area]) -> Set
           == if taken.has(other) { 1 } else { 0 }
       }
 
+      prove not squares[..done].has(square)
+      prove every other: Square {
+        squares[..done + 1].has(other) == (squares[..done].has(other) or other == square)
+      }
+
       if not ground.has(square) { fail Flaw.outside(square) }
       if not free.swap_remove(square) { fail Flaw.drawn_twice(square) }
       taken.add(square)
@@ -180,6 +250,16 @@ fn take_areas(edit free: Set<Square>, ground: Set<Square>, areas: [Area]) -> Set
 }
 
 fn as_patch(zone: Int, share: Set<Square>) -> Patch {
+  claim if fails flaw {
+    match flaw {
+      :empty(named) => named == zone and share.is_empty()
+      :in_pieces(named, square) => named == zone and share.has(square) and every patch: Patch {
+        any other: Square { patch.squares.has(other) != share.has(other) }
+      }
+      else => false
+    }
+  }
+
   claim if succeeds {
     every square: Square { result.squares.has(square) == share.has(square) }
   }
@@ -188,7 +268,15 @@ fn as_patch(zone: Int, share: Set<Square>) -> Patch {
   patch = grid.patch_around(share.key_at(0), share)
   reached = Set.of(patch.squares)
   for square in share {
-    if not reached.has(square) { fail Flaw.in_pieces(zone, square) }
+    if not reached.has(square) {
+      prove every whole: Patch {
+        if every other: Square { whole.squares.has(other) == share.has(other) } { false }
+      } by {
+        grid.patch_is_on_one_side(whole, share, patch.squares)
+      }
+
+      fail Flaw.in_pieces(zone, square)
+    }
   }
 
   patch

@@ -36,6 +36,25 @@ pub spec fn is_connected(squares: [Square]) -> Bool {
 pub type Patch { pub readonly squares: List<Square> }
   claim @squares.size > 0 and is_connected(@squares)
 
+// If no step on the ground leads out of `reached`, a patch on that ground is all in it or all
+// outside.
+pub proof fn patch_is_on_one_side(patch: Patch, ground: Set<Square>, reached: [Square]) {
+  require every square in patch.squares { ground.has(square) }
+  require every inside in reached {
+    every next: Square {
+      if ground.has(next) and touch(inside, next) { reached.has(next) }
+    }
+  }
+
+  claim every square in patch.squares { reached.has(square) == reached.has(patch.squares[0]) }
+
+  prove every n in 0..=patch.squares.size {
+    every i in 0..n {
+      reached.has(patch.squares[i]) == reached.has(patch.squares[0])
+    }
+  }
+}
+
 // Returns all that can be walked to from `start`, without stepping off `ground`.
 pub fn patch_around(start: Square, ground: Set<Square>) -> Patch {
   require ground.has(start)
@@ -50,6 +69,9 @@ pub fn patch_around(start: Square, ground: Set<Square>) -> Patch {
 
   var squares: List<Square> = [start], seen = Set.of([start]), done = 0
   while done < squares.size {
+    decreases ground.size - done
+    invariant squares.all_distinct(square => square)
+    invariant every square in squares { ground.has(square) }
     invariant 0 <= done <= squares.size and squares.has(start) and is_connected(squares)
     invariant every square: Square { seen.has(square) == squares.has(square) }
     invariant every i in 0..done {
@@ -58,6 +80,7 @@ pub fn patch_around(start: Square, ground: Set<Square>) -> Patch {
       }
     }
 
+    proof pigeonhole(squares, square => square, ground.keys())
     around = squares[done].neighbors()
     for at, next in around {
       invariant every tried in around[..at] {
