@@ -14,11 +14,22 @@ pub fn choose_crew(covered_by: [Int?], finished_by: [Int?]) -> Int? {
     }
   }
 
+  // Of the crews that covered as much, none finished more, and none that finished as much is older.
+  claim if result is some(chosen) {
+    every other: Int {
+      if squares_of(other, covered_by) == squares_of(chosen, covered_by) {
+        (squares_of(other, finished_by), chosen) <= (squares_of(chosen, finished_by), other)
+      }
+    }
+  }
+
   (covered, finished) = (tally(covered_by), tally(finished_by))
   covered.keys().min_by(crew => (-covered[crew], -(finished.get(crew) else 0), crew))
 }
 
-spec fn squares_of(crew: Int, squares: [Int?]) -> Int { squares.count(each => each == some(crew)) }
+pub spec fn squares_of(crew: Int, squares: [Int?]) -> Int {
+  squares.count(each => each == some(crew))
+}
 
 fn tally(squares: [Int?]) -> Map<Int, Int> {
   claim every crew: Int { (result.get(crew) else 0) == squares_of(crew, squares) }

@@ -28,6 +28,17 @@ pub fn hand_over(hazard: Hazard?, holder: Holder, zone_crew: Int?, training: Tra
     }
   }
 
+  // Among trained crews, one that was hand-picked comes first, and then the zone's.
+  claim if hazard is some(kind) {
+    if holder.is_hand_picked and holder.crew_id is some(picked) and training.has((picked, kind)) {
+      result == holder
+    } else if zone_crew is some(crew) and training.has((crew, kind)) {
+      result.crew_id == zone_crew and not result.is_hand_picked
+    } else {
+      result.crew_id is none or result == holder
+    }
+  }
+
   claim if hazard is none { result.crew_id == zone_crew }
 
   kind = hazard else return Holder { crew_id: zone_crew }
