@@ -20,6 +20,19 @@ import ./reports
 import ./site
 import ./zones
 
+// No route reads about the cleanup before it takes its turn, so none saves a decision that rests on
+// what another request has since changed. The first case is for a transaction that's run again.
+claim before access.take_turn(_) inside db.change {
+  access.take_turn called
+    or (access.site never called
+      and access.zones never called
+      and access.squares never called
+      and access.reports never called
+      and access.inspections never called
+      and access.crews never called
+      and access.training never called)
+}
+
 fn add_routes(edit router: http.Router<Text>) {
   accounts.add_routes(edit router)
   crews.add_routes(edit router)
