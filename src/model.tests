@@ -6,8 +6,8 @@ import random { Rng }
 import server/scenarios
 import ./handover { Hazard }
 import ./scenes {
-  Crew, area_json, finish_area, give_zone, hire_crew, lay_out, log, manager, pass, pick,
-  server_keys, train, with_server,
+  Crew, area_json, finish_area, hire_crew, lay_out, log, manager, pass, pick, server_keys, train,
+  with_server,
 }
 
 with scenarios, Keys, keys.KeyChecks = server_keys()
@@ -30,8 +30,9 @@ data Model {
   crews: List<Crew>,
   cells: List<Cell>,
   zone_crews: Map<Int, Int?>,
-  training: Map<Int, List<Hazard>> = Map(),
+  training: Map<Int, List<Hazard>>,
   open: List<Item> = [],
+  closed: Map<Int, Int?> = Map(),  // The crew that cleared each report, or none if it was dismissed
 }
 
 fn one_of<T: Copy>(edit rng: Rng, choices: [T]) -> T { copy choices[rng.below(choices.size)] }
@@ -133,50 +134,91 @@ fn Model.approve(edit self, zone: Int) {
   }
 }
 
+// Sends back one square of a zone, or else all of them.
+fn Model.send_back(edit self, zone: Int, only: Cell?) {
+  body = if only is some(cell) {
+    `{"passed":false,"redo":[` + json.object().put("x", cell.x).put("y", cell.y).finish() + "]}"
+  } else {
+    `{"passed":false}`
+  }
+
+  id = manager().post("/zones/{zone}/inspections", body).int_at("id")
+  for edit cell in @cells {
+    if cell.zone == zone and (only is none or only == some(cell)) {
+      cell = Cell { ..cell, finisher: none, passed_by: none, failed_by: id }
+    }
+  }
+}
+
+fn Model.give(edit self, zone: Int, crew: Int?) {
+  expect manager().put("/zones/{zone}/crew", `{"crew_id":` + json.encode(crew) + "}").status()
+    == 200
+  @zone_crews[zone] = crew
+}
+
+fn Model.report(edit self, by: Crew, at: Int, hazard: Hazard?) {
+  cell = @cells[at]
+  @open.push(Item { id: log(by.lead, cell.x, cell.y, hazard).int_at("id"), cell: at, hazard })
+  @cells[at] = Cell { ..cell, finisher: none, passed_by: none }
+}
+
+// With no crew, this undoes a pick.
+fn Model.hand_pick(edit self, index: Int, crew: Int?) {
+  item = @open[index]
+  is_allowed = item.hazard is some(hazard) and (crew is none or @is_trained(crew, hazard))
+  expect pick(item.id, crew).status() == if is_allowed { 200 } else { 409 }
+  if is_allowed {
+    @open[index] = Item { ..item, crew, is_picked: crew is not none }
+  }
+}
+
+// The crew tries to clear every open report.
+fn Model.clear(edit self, crew: Crew) {
+  for item in @open {
+    is_theirs = item.crew == some(crew.id)
+    expect crew.lead.post("/reports/{item.id}/clear", "").status()
+      == if is_theirs { 200 } else { 403 }
+    if is_theirs { @closed[item.id] = crew.id }
+  }
+
+  @open.retain(item => item.crew != some(crew.id))
+}
+
+fn Model.dismiss(edit self, index: Int) {
+  id = @open.remove(index).id
+  expect manager().post("/reports/{id}/dismiss", "").status() == 200
+  @closed[id] = none
+}
+
 fn Model.step(edit self, edit rng: Rng) {
   (crew, at) = (one_of(edit rng, @crews), rng.below(@cells.size))
   (cell, hazard) = (@cells[at], one_of(edit rng, [Hazard.gas, :sharps]))
-  match rng.below(16) {
-    0..=3 => @redraw(edit rng)
-    4 | 5 => {
-      give_zone(cell.zone, crew)
-      @zone_crews[cell.zone] = crew.id
-    }
-    6 => {
-      hazards = [Hazard.gas, :sharps].filter(_ => rng.below(2) == 0)
+  match rng.below(25) {
+    0..=4 => @redraw(edit rng)
+    5..=7 => @give(cell.zone, crew.id)
+    8 => @give(cell.zone, none)
+    9 => {
+      hazards = [Hazard.gas, :sharps].filter(_ => rng.below(3) > 0)
       expect train(crew, hazards).status() == 200
       @training[crew.id] = hazards
     }
-    7 | 8 => {
-      found = if rng.below(3) == 0 { none } else { some(hazard) }
-      @open.push(Item {
-        id: log(crew.lead, cell.x, cell.y, found).int_at("id"),
-        cell: at,
-        hazard: found,
-      })
+    10 => @report(crew, at, none)
+    11 | 12 => @report(crew, at, hazard)
+    13 | 14 => if not @open.is_empty() { @hand_pick(rng.below(@open.size), crew.id) }
+    15 => for i in 0..@open.size { @hand_pick(i, none) }
+    16 => @clear(crew)
+    17 => if not @open.is_empty() { @dismiss(rng.below(@open.size)) }
+    18 => for i in 0..@cells.size { @finish(crew, i) }
+    19 => for zone in @zone_crews.keys() { @approve(zone) }
+    20 => @send_back(cell.zone, cell)
+    21 => @send_back(cell.zone, none)
 
-      @cells[at] = Cell { ..cell, finisher: none, passed_by: none }
-    }
-    9 => if @open.find_where(item => item.hazard == some(hazard)) is some(i) {
-      is_trained = @is_trained(crew.id, hazard)
-      expect pick(@open[i].id, crew.id).status() == if is_trained { 200 } else { 409 }
-      if is_trained {
-        @open[i] = Item { ..@open[i], crew: crew.id, is_picked: true }
-      }
-    }
-    10 | 11 => @open.retain(item => {
-      is_theirs = item.crew == some(crew.id)
-      expect crew.lead.post("/reports/{item.id}/clear", "").status()
-        == if is_theirs { 200 } else { 403 }
-      not is_theirs
-    })
-    12 | 13 => for i in 0..@cells.size { @finish(crew, i) }
-    14 => for zone in @zone_crews.keys() { @approve(zone) }
-    else => {
-      body =
-        `{"passed":false,"redo":[` + json.object().put("x", cell.x).put("y", cell.y).finish() + "]}"
-      id = manager().post("/zones/{cell.zone}/inspections", body).int_at("id")
-      @cells[at] = Cell { ..cell, finisher: none, passed_by: none, failed_by: id }
+    // By chance alone, few zones would get as far as approval.
+    else => if @crews.find_where(each => some(each.id) == @zone_crews[cell.zone]) is some(i) {
+      own_crew = @crews[i]
+      @clear(own_crew)
+      for other in 0..@cells.size { @finish(own_crew, other) }
+      @approve(cell.zone)
     }
   }
 
@@ -205,6 +247,14 @@ fn Model.compare(self) {
     expect reports.int_at("items.{i}.zone_id") == @cells[item.cell].zone
     expect reports.json_at("items.{i}.crew_id") == json.encode(item.crew)
   }
+
+  all = manager().get("/reports")
+  expect all.int_at("items.size") == @open.size + @closed.size
+  for id, cleared_by in @closed {
+    expect all.text_at("items.{id - 1}.status")
+      == if cleared_by is none { "dismissed" } else { "cleared" }
+    expect all.json_at("items.{id - 1}.cleared_by") == json.encode(cleared_by)
+  }
 }
 
 test "the server agrees with a plain model of the morning" (seed: u64) {
@@ -213,7 +263,8 @@ test "the server agrees with a plain model of the morning" (seed: u64) {
     zone = lay_out(width, height)
     var rng = random.new(seed)
     var model = Model {
-      crews: [hire_crew("Red"), hire_crew("Blue"), hire_crew("Green")],
+      crews: [hire_crew("Red", [:gas, :sharps]), hire_crew("Blue", [:gas]), hire_crew("Green")],
+      training: Map.of_pairs([(1, [Hazard.gas, :sharps]), (2, [Hazard.gas])]),
       cells: List.filled_by(width * height, i => Cell { x: i % width, y: i / width, zone }),
       zone_crews: Map.of_pairs([(zone, none)]),
     }
