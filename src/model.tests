@@ -3,17 +3,18 @@
 import json
 import keys
 import random { Rng }
-import server/scenarios
+import server/scenarios { Reply, TestClient }
 import ./handover { Hazard }
 import ./scenes {
-  Crew, area_json, finish_area, hire_crew, lay_out, log, manager, pass, pick, server_keys, train,
-  with_server,
+  Crew, add_person, area_json, finish_area, hire_crew, lay_out, log, manager, pass, pick,
+  server_keys, train, with_server,
 }
 
 with scenarios, Keys, keys.KeyChecks = server_keys()
 
 const width = 3
 const height = 2
+const crew_names: List<Text> = ["Red", "Blue", "Green"]  // In order of their ids
 
 data Cell {
   x: Int,
@@ -28,9 +29,11 @@ data Item { id: Int, cell: Int, hazard: Hazard?, crew: Int? = none, is_picked: B
 
 data Model {
   crews: List<Crew>,
+  landowner: TestClient,
   cells: List<Cell>,
   zone_crews: Map<Int, Int?>,
   training: Map<Int, List<Hazard>>,
+  verdicts: Map<Int, Bool> = Map(),  // Whether each inspection passed
   open: List<Item> = [],
   closed: Map<Int, Int?> = Map(),  // The crew that cleared each report, or none if it was dismissed
 }
@@ -38,6 +41,25 @@ data Model {
 fn one_of<T: Copy>(edit rng: Rng, choices: [T]) -> T { copy choices[rng.below(choices.size)] }
 
 fn Model.cells_of(self, zone: Int) -> List<Cell> { @cells.filter(cell => cell.zone == zone) }
+
+fn Model.state(self, zone: Int) -> Str {
+  cells = @cells_of(zone)
+  if cells.any(cell => cell.finisher is none) { return "in_progress" }
+  if cells.any(cell => cell.passed_by is none) { "finished" } else { "approved" }
+}
+
+// The inspections that stand for any of these zones.
+fn Model.standing(self, zones: [Int]) -> List<Int> {
+  ids = @cells
+    .filter(cell => zones.has(cell.zone))
+    .filter_map(cell => if @state(cell.zone) == "approved" {
+      cell.passed_by
+    } else {
+      cell.failed_by
+    })
+
+  Set.of(ids).keys().sorted()
+}
 
 fn Model.is_trained(self, crew: Int?, hazard: Hazard) -> Bool {
   crew is some(id) and @training.get(id) is some(hazards) and hazards.has(hazard)
@@ -100,6 +122,7 @@ fn Model.redraw(edit self, edit rng: Rng) {
     return
   }
 
+  stood = @standing(replaced)
   for i, part in parts {
     id = reply.int_at("zones.{i}.id")
     @zone_crews[id] = @crew_for(part)
@@ -107,6 +130,11 @@ fn Model.redraw(edit self, edit rng: Rng) {
   }
 
   @zone_crews.retain((id, _) => not replaced.has(id))
+
+  added = List.filled_by(parts.size, i => reply.int_at("zones.{i}.id"))
+  for i, zone in added { @compare_zone(reply, "zones.{i}", zone) }
+  lapsed = stood.filter(id => not @standing(added).has(id))
+  expect reply.json_at("lapsed_inspections") == json.encode(lapsed)
 }
 
 fn Model.finish(edit self, crew: Crew, at: Int) {
@@ -127,6 +155,7 @@ fn Model.approve(edit self, zone: Int) {
   expect reply.status()
     == if @cells_of(zone).all(cell => cell.finisher is not none) { 201 } else { 409 }
   if reply.status() != 201 { return }
+  @verdicts[reply.int_at("id")] = true
   for edit cell in @cells {
     if cell.zone == zone {
       cell = Cell { ..cell, passed_by: reply.int_at("id"), failed_by: none }
@@ -143,6 +172,7 @@ fn Model.send_back(edit self, zone: Int, only: Cell?) {
   }
 
   id = manager().post("/zones/{zone}/inspections", body).int_at("id")
+  @verdicts[id] = false
   for edit cell in @cells {
     if cell.zone == zone and (only is none or only == some(cell)) {
       cell = Cell { ..cell, finisher: none, passed_by: none, failed_by: id }
@@ -225,22 +255,91 @@ fn Model.step(edit self, edit rng: Rng) {
   @hand_out()
 }
 
-fn Model.compare(self) {
+// The counts that a zone and the progress have in common.
+fn compare_counts(reply: Reply, prefix: Str, cells: [Cell]) {
+  expect reply.int_at("{prefix}squares") == cells.size
+  expect reply.int_at("{prefix}finished") == cells.count(cell => cell.finisher is not none)
+  expect reply.int_at("{prefix}approved") == cells.count(cell => cell.passed_by is not none)
+}
+
+fn Model.compare_zone(self, reply: Reply, path: Str, zone: Int) {
+  expect reply.int_at("{path}.id") == zone and reply.text_at("{path}.state") == @state(zone)
+  expect reply.json_at("{path}.crew_id") == json.encode(@zone_crews[zone])
+  expect reply.json_at("{path}.inspections") == json.encode(@standing([zone]))
+  compare_counts(reply, "{path}.", @cells_of(zone))
+}
+
+fn Model.compare_map(self) {
   rows = @cells.chunks(width).map(row => row.map(cell => cell.zone))
   expect manager().get("/site").json_at("zone_ids") == json.encode(rows)
 
   zones = manager().get("/zones")
   expect zones.int_at("items.size") == @zone_crews.size
   for i, zone in @zone_crews.keys() {
-    cells = @cells_of(zone)
-    is_approved = cells.all(cell => cell.passed_by is not none)
-    standing = cells.filter_map(cell => if is_approved { cell.passed_by } else { cell.failed_by })
-    expect zones.json_at("items.{i}.crew_id") == json.encode(@zone_crews[zone])
-    expect (zones.text_at("items.{i}.state") == "approved") == is_approved
-    expect zones.int_at("items.{i}.finished") == cells.count(cell => cell.finisher is not none)
-    expect zones.json_at("items.{i}.inspections") == json.encode(Set.of(standing).keys().sorted())
+    @compare_zone(zones, "items.{i}", zone)
+
+    squares = manager().get("/zones/{zone}/squares")
+    expect squares.int_at("items.size") == @cells_of(zone).size
+    for j, cell in @cells_of(zone) {
+      expect squares.int_at("items.{j}.x") == cell.x and squares.int_at("items.{j}.y") == cell.y
+      expect squares.json_at("items.{j}.finished_by") == json.encode(cell.finisher)
+      expect squares.json_at("items.{j}.is_approved") == json.encode(cell.passed_by is not none)
+      expect squares.json_at("items.{j}.inspection_id")
+        == json.encode(cell.passed_by else cell.failed_by)
+    }
+  }
+}
+
+fn Model.compare_inspections(self) {
+  listed = manager().get("/inspections")
+  expect listed.int_at("items.size") == @verdicts.size
+  for i, id in @verdicts.keys() {
+    zones = @zone_crews.keys().filter(zone => @standing([zone]).has(id))
+    expect listed.int_at("items.{i}.id") == id
+    expect listed.json_at("items.{i}.passed") == json.encode(@verdicts[id])
+    expect listed.json_at("items.{i}.stands_for") == json.encode(zones)
+  }
+}
+
+fn name_json(crew: Int?) -> Text { json.encode(crew.map(id => copy crew_names[id - 1])) }
+
+// A line for each kind of hazard and each crew that has some, with those that wait last.
+fn hazards_json(items: [Item]) -> Text {
+  var lines = List<Text>()
+  for hazard in [Hazard.gas, :sharps] {
+    for crew in [some(1), 2, 3, none] {
+      count = items.count(item => item.hazard == some(hazard) and item.crew == crew)
+      if count > 0 {
+        lines.push("\{\"hazard\":\"{hazard}\",\"crew\":{name_json(crew)},\"count\":{count}}")
+      }
+    }
   }
 
+  "[{lines.join(",")}]"
+}
+
+fn Model.compare_progress(self) {
+  shown = @landowner.get("/progress")
+  compare_counts(shown, "", @cells)
+  expect shown.int_at("hazards_without_crew")
+    == @open.count(item => item.hazard is not none and item.crew is none)
+
+  expect shown.int_at("zones.size") == @zone_crews.size
+  for i, zone in @zone_crews.keys() {
+    items = @open.filter(item => @cells[item.cell].zone == zone)
+    expect shown.int_at("zones.{i}.id") == zone and shown.text_at("zones.{i}.state") == @state(zone)
+    expect shown.json_at("zones.{i}.crew") == name_json(@zone_crews[zone])
+    expect shown.int_at("zones.{i}.litter_piles") == items.count(item => item.hazard is none)
+    expect shown.json_at("zones.{i}.hazards") == hazards_json(items)
+    compare_counts(shown, "zones.{i}.", @cells_of(zone))
+
+    // Whatever the model says of its state, a square with an open report isn't shown as cleared.
+    dirty = Set.of(items.map(item => item.cell)).size
+    expect shown.int_at("zones.{i}.finished") + dirty <= shown.int_at("zones.{i}.squares")
+  }
+}
+
+fn Model.compare_reports(self) {
   reports = manager().get("/reports?status=open")
   expect reports.int_at("items.size") == @open.size
   for i, item in @open {
@@ -264,6 +363,7 @@ test "the server agrees with a plain model of the morning" (seed: u64) {
     var rng = random.new(seed)
     var model = Model {
       crews: [hire_crew("Red", [:gas, :sharps]), hire_crew("Blue", [:gas]), hire_crew("Green")],
+      landowner: add_person("owner", "landowner"),
       training: Map.of_pairs([(1, [Hazard.gas, :sharps]), (2, [Hazard.gas])]),
       cells: List.filled_by(width * height, i => Cell { x: i % width, y: i / width, zone }),
       zone_crews: Map.of_pairs([(zone, none)]),
@@ -271,7 +371,10 @@ test "the server agrees with a plain model of the morning" (seed: u64) {
 
     for _ in 0..80 {
       model.step(edit rng)
-      model.compare()
+      model.compare_map()
+      model.compare_reports()
+      model.compare_inspections()
+      model.compare_progress()
     }
   })
 }
