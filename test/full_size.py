@@ -84,9 +84,20 @@ def morning():
     assert len(timed("inspections", "GET", "/inspections")["items"][0]["stands_for"]) == clean
     assert sum(timed("map", "GET", "/site")["zone_ids"], []) == [zone["id"] for zone in zones]
 
-    [whole] = redraw("join them all", zones, [{"name": "Meadow"}])
+    # The landowner keeps looking, through the other server, while the join is saved.
+    before = call("GET", "/progress")
+    with ThreadPoolExecutor(1) as pool:
+        joining = pool.submit(redraw, "join them all", zones, [{"name": "Meadow"}])
+        changed = []
+        while not joining.done():
+            if (progress := call("GET", "/progress", server=1)) != before:
+                changed.append(progress)
+    [whole] = joining.result()
+    after = call("GET", "/progress")
+    assert all(progress == after for progress in changed)
+
     assert (whole["crew_id"], whole["state"], whole["approved"]) == (blue, "in_progress", clean)
-    [shown] = call("GET", "/progress")["zones"]
+    [shown] = after["zones"]
     assert shown["hazards"] == [{"hazard": "gas", "crew": "Red", "count": REPORTS // 2}]
     assert shown["litter_piles"] == REPORTS - REPORTS // 2
 
