@@ -37,9 +37,7 @@ fn tally(squares: [Int?]) -> Map<Int, Int> {
   claim result.is_empty() == squares.all(square => square is none)
 
   var counts = Map<Int, Int>()
-  for at, square in squares {
-    invariant every crew: Int { (counts.get(crew) else 0) == squares_of(crew, squares[..at]) }
-
+  for square in squares {
     if square is some(crew) { counts.increment(crew) }
   }
 

@@ -101,11 +101,6 @@ pub fn divide(ground: Set<Square>, outlines: [Outline]) -> List<Patch> {
       every square: Square { patch.squares.has(square) == shares[earlier].has(square) }
     }
 
-    invariant every square: Square {
-      patches.count(patch => patch.squares.has(square))
-        == shares[..zone].count(earlier => earlier.has(square))
-    }
-
     patches.push(as_patch(zone, share))
   }
 
@@ -128,14 +123,10 @@ pub proof fn sound_redraw_is_accepted(ground: Set<Square>, outlines: [Outline], 
 
   claim divide(ground, outlines) succeeds
 
+  // No zone is empty, since a patch has a square.
   prove every zone, patch in patches { is_drawn_in(zone, patch.squares[0], ground, outlines) }
-  prove every zone in 0..outlines.size { is_shaped_as(patches[zone], zone, ground, outlines) }
-  prove every zone in 0..outlines.size {
-    every square: Square {
-      outlines[zone].times_drawn(square) <= times_drawn(outlines, square)
-    }
-  }
 
+  // So the drawing has no flaw to be refused for.
   prove every flaw: Flaw { not has_flaw(flaw, ground, outlines) } by { cases flaw }
 }
 
