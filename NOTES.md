@@ -14,6 +14,9 @@
 5. A redrawn zone goes to the crew that already covered most of it.
 6. A redraw loses no report and no finished work. Each report is in the zone that has its square.
 7. The landowner is never shown a square as cleared while litter or a hazard is open on it.
+8. A redraw changes no square's approval, and no zone that it doesn't replace.
+9. A square is only approved by an inspection that passed.
+10. Open litter is with its zone's crew.
 
 ## Other rules
 - A database holds one site. It's a rectangle of up to 200 by 200 squares, and can't be resized. That limit lets any request take in the whole site.

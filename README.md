@@ -54,11 +54,23 @@ Reports, inspections, crews and accounts come in pages: pass a reply's `next` as
 
 ## What's proved, and what isn't
 **Proved,** for the functions that make each decision:
-- A redraw that's accepted puts each square of the old zones in exactly one new zone, and takes in no other square. Each new zone is one connected patch. That a sound redraw is accepted, and comes out as it was drawn, is only tested.
+- A redraw that's accepted puts each square of the old zones in exactly one new zone, the one that it was drawn in, and takes in no other square. Each new zone is one connected patch.
+- A drawing is accepted if it covers the ground once and each of its zones is a patch. One that's refused really has the flaw that's named. Dividing the ground always ends, and never panics.
 - A zone is approved if and only if all its squares are, and is never shown as done while one is unfinished. An inspection that passed only stands for a zone that's approved all over.
-- The crew that's chosen for a hazard is trained for it, and a hazard doesn't wait if its zone's crew or the crew that has it is trained. The order among trained crews is only tested.
-- A redrawn zone's crew covered some of it, and no crew covered more. It only has no crew if none of it had one. Ties are only tested.
+- The crew that's chosen for a hazard is trained for it. A hand-picked crew comes first, then the zone's, then the one that has it, and it only waits if none of those is trained.
+- A redrawn zone's crew covered some of it, and no crew covered more. A tie goes to the crew that finished more, and then to the older one. The zone only has no crew if none of it had one.
 
-**Checked by the database at every write:** each square has one zone that exists, an open hazard's crew has the training, a finished square has no open report, and an approved square is finished.
+These proofs stop at those functions' arguments and results. One more covers every route: a change takes its turn before it reads the site, its zones, squares, reports or inspections, or the crews and their training. That the turn keeps other changes out is only tested.
 
-**Only tested:** loading the facts for those decisions and saving their answers, which includes that reports and finished work follow their squares. So are roles, retries and requests that race. The server is compared with a plain model over random mornings, and test/full_size.py runs a 200 by 200 site through two copies of it. There a redraw of the whole site takes about two seconds, and other writes wait for it.
+**Checked by the database at every commit,** whichever route or program writes. These aren't proved, so a route that broke one would fail and save nothing:
+- The site is laid out with all its squares. Each has one zone that exists, and each zone is one connected patch with at least one square.
+- A zone only gains or loses squares by being replaced. A commit that redraws can't change any square's approval or finished work, or the name or crew of a zone that stays.
+- An approved square is finished, and its inspection passed. A finished square has no open report.
+- An open hazard's crew has the training. Open litter is with its zone's crew, and so is a hazard that isn't hand-picked, if that crew is trained. If another program's write races the server's, that last rule needs it to be at read committed, which is Postgres's default.
+- No square, report or inspection is deleted, no report is moved, and no inspection is changed.
+
+The server won't start on an older database with a zone that's empty or in pieces, a report with the wrong crew or an approval by a failed inspection. Its log names the rule.
+
+**Only tested:** reading a request, loading the facts for each decision, and writing the reply. So it's only tested that a redrawn zone is saved with the crew that was chosen, that a hazard stays with the crew that had it, that a redraw closes no report, that an inspection marks the right squares, and that `GET /progress`, `lapsed_inspections` and `stands_for` are right. The server is compared with a plain model on all of those, over random mornings. Roles, retries, pages, requests that race and reads during a redraw have scenes of their own.
+
+test/full_size.py runs a 200 by 200 site through two copies of the server. There a redraw of the whole site takes up to about three seconds, and other writes wait for it.
