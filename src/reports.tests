@@ -68,6 +68,19 @@ test "reports follow their squares through a split and a join" {
   })
 }
 
+test "a lead who asks for a replaced zone's reports isn't told that there are none" {
+  with_server(() => {
+    (zone, red) = (lay_out(2, 1), hire_crew("Red"))
+    _ = log(red.lead, 0, 0, :gas)
+    path = "/reports?zone_id={zone}&status=open"
+    expect red.lead.get(path).int_at("items.size") == 1
+
+    _ = split_columns(zone, 0, 1, 1)
+    reply = red.lead.get(path)
+    expect reply.status() == 404 and reply.text_at("code") == "no_such_zone"
+  })
+}
+
 test "a lead's retry doesn't log a pile twice" {
   with_server(() => {
     _ = lay_out(1, 1)
