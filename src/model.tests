@@ -6,8 +6,8 @@ import random { Rng }
 import server/scenarios { Reply, TestClient }
 import ./handover { Hazard }
 import ./scenes {
-  Crew, add_person, area_json, finish_area, hire_crew, lay_out, log, manager, pass, pick,
-  server_keys, train, with_server,
+  Crew, add_person, area_json, finish_area, hire_crew, join, lay_out, log, manager, pass, pick,
+  refusal, server_keys, train, with_server,
 }
 
 with scenarios, Keys, keys.KeyChecks = server_keys()
@@ -103,6 +103,24 @@ fn Model.crew_for(self, cells: [Cell]) -> Int? {
   best
 }
 
+// Whoever still has the old map is told so, whichever way they name a zone that's gone.
+fn expect_gone(zone: Int) {
+  path = "/zones/{zone}"
+  replies = [
+    manager().get(path),
+    manager().get("{path}/squares"),
+    manager().get("/reports?zone_id={zone}"),
+    manager().put("{path}/crew", `{"crew_id":null}`),
+    manager().post("{path}/inspections", `{"passed":false}`),
+    pass(zone),
+  ]
+  for reply in replies {
+    expect reply.status() == 404 and reply.text_at("code") == "no_such_zone"
+  }
+
+  expect refusal(join([zone])) == "409 no_such_zone"
+}
+
 // Throws the squares of up to three zones into one or two new ones, which may not be connected.
 fn Model.redraw(edit self, edit rng: Rng) {
   replaced =
@@ -130,6 +148,7 @@ fn Model.redraw(edit self, edit rng: Rng) {
   }
 
   @zone_crews.retain((id, _) => not replaced.has(id))
+  expect_gone(one_of(edit rng, replaced))
 
   added = List.filled_by(parts.size, i => reply.int_at("zones.{i}.id"))
   for i, zone in added { @compare_zone(reply, "zones.{i}", zone) }
@@ -345,6 +364,12 @@ fn Model.compare_reports(self) {
   for i, item in @open {
     expect reports.int_at("items.{i}.zone_id") == @cells[item.cell].zone
     expect reports.json_at("items.{i}.crew_id") == json.encode(item.crew)
+  }
+
+  for zone in @zone_crews.keys() {
+    listed = manager().get("/reports?status=open&zone_id={zone}")
+    expect List.filled_by(listed.int_at("items.size"), i => listed.int_at("items.{i}.id"))
+      == @open.filter(item => @cells[item.cell].zone == zone).map(item => item.id)
   }
 
   all = manager().get("/reports")
