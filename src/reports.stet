@@ -18,7 +18,7 @@ import ./site
 import ./zones
 
 pub fn add_routes(edit router: http.Router<Text>) {
-  router.read("GET /reports", list_reports)
+  router.query("GET /reports", list_reports)
   router.query("GET /reports/:id", show_report)
   router.change("POST /reports", log_report)
   router.change("PUT /reports/:id/crew", pick_crew)
@@ -65,14 +65,18 @@ data Filter is http.Query {
   has_crew: Bool?,
 }
 
-fn list_reports(_: Viewer, filter: Filter, paging: Paging) -> Page<Report> {
+fn list_reports(_: Viewer, edit tx: Tx, filter: Filter, paging: Paging) -> Page<Report> {
   var rows = with_zones()
-  if filter.zone_id is some(id) { rows = rows.where("zone_id = {id}") }
+  if filter.zone_id is some(id) {
+    _ = zones.find(edit tx, id)  // An empty list would make a zone that's gone look clean.
+    rows = rows.where("zone_id = {id}")
+  }
+
   if filter.crew_id is some(id) { rows = rows.where("crew_id = {id}") }
   if filter.kind is some(kind) { rows = rows.where("kind = {kind}") }
   if filter.status is some(status) { rows = rows.where("status = {status}") }
   if filter.has_crew is some(has_crew) { rows = rows.where("(crew_id is not null) = {has_crew}") }
-  db.page<Report>(rows, "id", paging.page())
+  tx.page<Report>(rows, "id", paging.page())
 }
 
 data NewReport is Json {
