@@ -65,6 +65,20 @@ test "a manager picks a trained crew for a hazard, which keeps it through a redr
   })
 }
 
+test "undoing a pick that was never made leaves the hazard with its crew" {
+  with_server(() => {
+    (zone, red, blue) = (lay_out(1, 1), hire_crew("Red", [:gas]), hire_crew("Blue"))
+    give_zone(zone, red)
+    gas = log(red.lead, 0, 0, :gas).int_at("id")
+    give_zone(zone, blue)
+    expect pick(gas, none).status() == 200 and crew_of(gas) == red.id
+
+    // A crew that only has it by a pick does lose it.
+    _ = pick(gas, red.id)
+    expect pick(gas, none).status() == 200 and crew_of(gas) is none
+  })
+}
+
 test "a crew that loses its training just as it's handed hazards doesn't keep them" {
   with_server(() => {
     red = hire_crew("Red", [:gas])
