@@ -381,6 +381,17 @@ fn Model.compare_reports(self) {
   }
 }
 
+// This asks the server, and not the model's own rule. No request takes an open hazard from a crew
+// that's trained for it and leaves it with nobody, unless that crew only had it by a pick.
+fn Model.expect_none_dropped(self, open_before: [Item]) {
+  for item in open_before {
+    hazard = item.hazard else continue
+    if @is_trained(item.crew, hazard) and not item.is_picked and not @closed.has(item.id) {
+      expect manager().get("/reports/{item.id}").json_at("crew_id") != "null"
+    }
+  }
+}
+
 test "the server agrees with a plain model of the morning" (seed: u64) {
   set_time_limit(3m)
   with_server(() => {
@@ -395,7 +406,9 @@ test "the server agrees with a plain model of the morning" (seed: u64) {
     }
 
     for _ in 0..80 {
+      open_before = model.open
       model.step(edit rng)
+      model.expect_none_dropped(open_before)
       model.compare_map()
       model.compare_reports()
       model.compare_inspections()
