@@ -36,7 +36,7 @@ The roles are `manager`, `inspector`, `lead` and `landowner`. Squares are counte
 | `PUT /zones/:id/crew` | manager | Gives the zone to `{crew_id}`, which may be null |
 | `POST /crews`, `PUT /crews/:id/training` | manager | Adds `{name, training}`, or replaces its `{training}`, a list of hazards |
 | `POST /reports` | all but the landowner | Logs `{x, y, kind, hazard, note}`. The kind is `litter` or `hazard`. A hazard is `sharps`, `biological`, `chemical`, `gas`, `electrical`, `structural` or `unidentified` |
-| `PUT /reports/:id/crew` | manager | Hand-picks a trained `{crew_id}` for a hazard. Null undoes that |
+| `PUT /reports/:id/crew` | manager | Hand-picks a trained `{crew_id}` for a hazard. Null takes it back from the crew that was picked, and does nothing if none was |
 | `POST /reports/:id/clear` | lead of the report's crew | Closes it as dealt with |
 | `POST /reports/:id/dismiss` | manager | Closes it as a mistake |
 | `POST /squares/finish` | lead of the zone's crew | Finishes an area that has no open report |

@@ -211,12 +211,12 @@ fn Model.report(edit self, by: Crew, at: Int, hazard: Hazard?) {
   @cells[at] = Cell { ..cell, finisher: none, passed_by: none }
 }
 
-// With no crew, this undoes a pick.
+// With no crew, this undoes a pick, if there was one.
 fn Model.hand_pick(edit self, index: Int, crew: Int?) {
   item = @open[index]
   is_allowed = item.hazard is some(hazard) and (crew is none or @is_trained(crew, hazard))
   expect pick(item.id, crew).status() == if is_allowed { 200 } else { 409 }
-  if is_allowed {
+  if is_allowed and (crew is not none or item.is_picked) {
     @open[index] = Item { ..item, crew, is_picked: crew is not none }
   }
 }

@@ -114,7 +114,8 @@ fn log_report(_: Worker, edit tx: Tx, new: NewReport) -> Created<Report> {
   Created(find(edit tx, id))
 }
 
-// With a null, the hazard is handed out as if it had just been logged.
+// A null undoes a pick, so the hazard is handed out as if it had just been logged. If there's no
+// pick to undo, it stays where it is.
 fn pick_crew(_: Manager, edit tx: Tx, id: Int, choice: crews.Choice) -> Report {
   turn = access.take_turn(edit tx)
   report = find_open(edit tx, id)
@@ -122,6 +123,8 @@ fn pick_crew(_: Manager, edit tx: Tx, id: Int, choice: crews.Choice) -> Report {
     else fail error.conflict("Litter always goes to its zone's crew.", code: "not_a_hazard")
 
   crew_id = choice.checked(edit tx)
+  if crew_id is none and not is_hand_picked(edit tx, id) { return report }
+
   wanted = Holder { crew_id, is_hand_picked: crew_id is not none }
   zone = zones.find(edit tx, report.zone_id)
   holder = handover.hand_over(hazard, wanted, zone.crew_id, dispatch.load_training(edit tx))
@@ -134,6 +137,10 @@ fn pick_crew(_: Manager, edit tx: Tx, id: Int, choice: crews.Choice) -> Report {
 
   dispatch.save_holder(edit tx, turn, [id], holder)
   find(edit tx, id)
+}
+
+fn is_hand_picked(edit tx: Tx, id: Int) -> Bool {
+  row.required(tx.one<Bool>("select is_hand_picked from {access.reports()} where id = {id}"))
 }
 
 fn clear_report(lead: Lead, edit tx: Tx, id: Int) -> Report {
