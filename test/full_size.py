@@ -1,27 +1,13 @@
 #!/usr/bin/env python3
 """Runs a morning on the largest site, through two copies of the built server."""
-import http.client
-import json
 import os
-import subprocess
 import time
 from concurrent.futures import ThreadPoolExecutor
 
+from servers import call, hire, serving
+
 SIDE = 200
 REPORTS = int(os.environ.get("REPORTS", 1000))
-MANAGER = "a token for the full-size test"
-PORTS = [int(os.environ["PORT"]) + i for i in range(2)]
-
-
-def call(method, path, body=None, token=MANAGER, server=0):
-    connection = http.client.HTTPConnection("127.0.0.1", PORTS[server], timeout=120)
-    headers = {"authorization": f"Bearer {token}", "content-type": "application/json"}
-    connection.request(method, path, None if body is None else json.dumps(body), headers)
-    reply = connection.getresponse()
-    text = reply.read()
-    connection.close()
-    assert reply.status < 300, (method, path, reply.status, text)
-    return json.loads(text) if text.startswith(b"{") else None
 
 
 def timed(what, *request, **options):
@@ -29,21 +15,6 @@ def timed(what, *request, **options):
     reply = call(*request, **options)
     print(f"{time.monotonic() - start:6.2f} s  {what}", flush=True)
     return reply
-
-
-def wait_until_up(server):
-    for _ in range(300):
-        try:
-            return call("GET", "/crews", server=server)
-        except ConnectionError:
-            time.sleep(0.1)
-    raise TimeoutError("the server didn't start")
-
-
-def hire(name, training):
-    crew = call("POST", "/crews", {"name": name, "training": training})["id"]
-    lead = call("POST", "/accounts", {"name": name, "role": "lead", "crew_id": crew})["id"]
-    return crew, call("POST", f"/accounts/{lead}/token")["token"]
 
 
 def redraw(what, old, new):
@@ -114,18 +85,5 @@ def morning():
     assert redraw("a winding zone", [whole], drawn)[0]["squares"] == SIDE**2 // 2 + SIDE // 2
 
 
-servers = []
-try:
-    for number, port in enumerate(PORTS):
-        settings = os.environ | {"ADMIN_TOKEN": MANAGER, "PORT": str(port)}
-        with open(f"server{number}.log", "w") as log_file:
-            servers.append(subprocess.Popen([os.environ["PROGRAM"]], env=settings, stderr=log_file))
-        wait_until_up(number)
+with serving(2):
     morning()
-except BaseException:
-    subprocess.run("grep -v audit: server*.log | tail -20", shell=True)
-    raise
-finally:
-    for server in servers:
-        server.terminate()
-        server.wait()

@@ -1,0 +1,55 @@
+"""Starts the built server and calls it, for the scripts beside this file."""
+import contextlib
+import http.client
+import json
+import os
+import subprocess
+import time
+
+MANAGER = "a token for the test scripts"
+PORTS = [int(os.environ["PORT"]) + i for i in range(2)]
+
+
+def call(method, path, body=None, token=MANAGER, server=0):
+    connection = http.client.HTTPConnection("127.0.0.1", PORTS[server], timeout=120)
+    headers = {"authorization": f"Bearer {token}", "content-type": "application/json"}
+    connection.request(method, path, None if body is None else json.dumps(body), headers)
+    reply = connection.getresponse()
+    text = reply.read()
+    connection.close()
+    assert reply.status < 300, (method, path, reply.status, text)
+    return json.loads(text) if text.startswith(b"{") else None
+
+
+def wait_until_up(server):
+    for _ in range(300):
+        try:
+            return call("GET", "/crews", server=server)
+        except ConnectionError:
+            time.sleep(0.1)
+    raise TimeoutError("the server didn't start")
+
+
+def hire(name, training):
+    crew = call("POST", "/crews", {"name": name, "training": training})["id"]
+    lead = call("POST", "/accounts", {"name": name, "role": "lead", "crew_id": crew})["id"]
+    return crew, call("POST", f"/accounts/{lead}/token")["token"]
+
+
+@contextlib.contextmanager
+def serving(copies, **settings):
+    servers = []
+    try:
+        for number, port in enumerate(PORTS[:copies]):
+            env = os.environ | settings | {"ADMIN_TOKEN": MANAGER, "PORT": str(port)}
+            with open(f"server{number}.log", "w") as log:
+                servers.append(subprocess.Popen([os.environ["PROGRAM"]], env=env, stdout=log, stderr=log))
+            wait_until_up(number)
+        yield
+    except BaseException:
+        subprocess.run("grep -v audit: server*.log | tail -20", shell=True)
+        raise
+    finally:
+        for server in servers:
+            server.terminate()
+            server.wait()
