@@ -10,10 +10,12 @@ import time
 from servers import call, hire, serving
 
 SIDE = 200
+REPORTS = 300
 URL = os.environ["DATABASE_URL"]
 
 # A fair request goes over the site a few times. One that goes over it for each report is far above this.
 MOST_ROWS_READ = 50 * SIDE**2
+wasteful = []
 
 
 def sql(statement):
@@ -32,30 +34,64 @@ def rows_read():
     raise TimeoutError("the server's connections didn't close")
 
 
-def measured(*request):
+def measured(method, path, *rest):
     before = rows_read()
     with serving(1):
-        reply = call(*request)
+        reply = call(method, path, *rest)
     rows = rows_read() - before
-    print(f"{rows:12,} rows  {request[0]} {request[1]}", flush=True)
-    assert rows <= MOST_ROWS_READ
+    print(f"{rows:14,} rows  {method} {path}", flush=True)
+    assert rows > 0, "Postgres isn't counting"
+    if rows > MOST_ROWS_READ:
+        wasteful.append(f"{method} {path}")
     return reply
 
 
-def log_litter(count):
-    return [call("POST", "/reports", {"x": i % SIDE, "y": i // SIDE, "kind": "litter"}) for i in range(count)]
+def add_reports(count):
+    """Half are hazards. They leave the lower half of the site clear."""
+    sql(f"""
+        insert into report (x, y, kind, hazard, note, crew_id)
+        select x, y, (array['litter', 'hazard'])[x % 2 + 1], (array[null, 'gas'])[x % 2 + 1], '', crew_id
+        from (select x, y, zone_id from square where y < {SIDE // 2} order by y, x limit {count}) as dirty
+        join zone on zone.id = zone_id
+        """)
 
 
-# Postgres last looked when every report was closed, and before the redraw.
-with serving(1):
-    for table in ["zone", "square", "report"]:
-        sql(f"alter table {table} set (autovacuum_enabled = off)")
-    crew, _ = hire("Red", [])
-    site = call("POST", "/site", {"name": "Meadow", "width": SIDE, "height": SIDE})
-    for report in log_litter(60):
-        call("POST", f"/reports/{report['id']}/dismiss")
-    sql("analyze zone, square, report")
-    log_litter(300)
-    [zone] = call("POST", "/redraws", {"replaces": [site["id"]], "zones": [{"name": "Meadow"}]})["zones"]
+def morning(analyzed):
+    """Postgres last looked at the `analyzed` tables when every report was closed, and before any redraw."""
+    schema = "old_statistics_on_" + "_".join(analyzed)
+    print(schema)
+    sql(f"create schema {schema}")
+    os.environ["PGOPTIONS"] = f"-c search_path={schema}"
+    os.environ["DATABASE_URL"] = f"{URL}{'&' if '?' in URL else '?'}schema={schema}"
 
-measured("PUT", f"/zones/{zone['id']}/crew", {"crew_id": crew})
+    with serving(1):
+        for table in ["zone", "square", "report"]:
+            sql(f"alter table {table} set (autovacuum_enabled = off)")
+        (red, _), (blue, blue_lead) = hire("Red", ["gas"]), hire("Blue", ["gas"])
+        zone = call("POST", "/site", {"name": "Meadow", "width": SIDE, "height": SIDE})["id"]
+        call("PUT", f"/zones/{zone}/crew", {"crew_id": red})
+    add_reports(60)
+    sql(f"update report set status = 'dismissed', crew_id = null; analyze {', '.join(analyzed)}")
+    add_reports(REPORTS)
+
+    # Each redraw gives the squares a zone that the statistics don't know, and makes their table larger.
+    for _ in range(4):
+        redraw = {"replaces": [zone], "zones": [{"name": "Meadow"}]}
+        zone = measured("POST", "/redraws", redraw)["zones"][0]["id"]
+
+    for path in ["/progress", "/site", "/zones", f"/zones/{zone}/squares", "/inspections"]:
+        measured("GET", path)
+    for wanted in ["status=open", f"zone_id={zone}", f"zone_id={zone}&status=open&kind=hazard"]:
+        assert measured("GET", f"/reports?{wanted}")["items"]
+    measured("PUT", f"/zones/{zone}/crew", {"crew_id": blue})
+    measured("PUT", f"/crews/{blue}/training", {"training": []})
+    measured("POST", "/squares/finish", {"x": 0, "y": SIDE // 2, "width": SIDE, "height": SIDE // 2}, blue_lead)
+    report = measured("POST", "/reports", {"x": 0, "y": 0, "kind": "hazard", "hazard": "gas"})["id"]
+    measured("PUT", f"/reports/{report}/crew", {"crew_id": red})
+    measured("POST", f"/reports/{report}/dismiss")
+    measured("POST", f"/zones/{zone}/inspections", {"passed": False, "redo": [{"x": x, "y": 0} for x in range(SIDE)]})
+
+
+morning(["zone", "square", "report"])
+morning(["report"])
+assert not wasteful, wasteful
