@@ -4,6 +4,8 @@ import sql { Row }
 import server/db { Tx }
 import ./access { Turn }
 import ./handover { Hazard, Holder, Training }
+import ./reports
+import ./zones
 
 data Course is Row { crew_id: Int, hazard: Hazard }
 
@@ -12,14 +14,10 @@ pub fn load_training(edit tx: Tx) -> Training {
   Set.of(courses.map(course => (course.crew_id, course.hazard)))
 }
 
-data OpenReport is Row { id: Int, hazard: Hazard?, holder: Holder, zone_id: Int, zone_crew: Int? }
+data OpenReport is Row { id: Int, hazard: Hazard?, holder: Holder, zone_id: Int }
 
 fn open_reports() -> sql.Rows<OpenReport> {
-  """
-    select report.id, hazard, report.crew_id, is_hand_picked, zone_id, zone.crew_id as zone_crew
-    from {access.reports()} join {access.squares()} using (x, y) join {access.zones()} on zone.id = zone_id
-    where status = 'open'
-    """
+  "select * from {reports.with_zones()} as report where status = 'open'"
 }
 
 pub fn review_zones(edit tx: Tx, turn: Turn, zone_ids: [Int]) {
@@ -30,11 +28,15 @@ pub fn review_hazards(edit tx: Tx, turn: Turn) {
   review(edit tx, turn, open_reports().where("hazard is not null"))
 }
 
-fn review(edit tx: Tx, turn: Turn, reports: sql.Rows<OpenReport>) {
+fn review(edit tx: Tx, turn: Turn, rows: sql.Rows<OpenReport>) {
   training = load_training(edit tx)
+  open = tx.all<OpenReport>("select * from {rows} as open_report")
+  their_zones = zones.find_several(edit tx, Set.of(open.map(report => report.zone_id)).keys())
+  zone_crews = Map.of(their_zones, zone => (zone.id.value, zone.crew_id))
+
   var moves = Map<Holder, List<Int>>()
-  for report in tx.all<OpenReport>("select * from {reports} as open_report") {
-    next = handover.hand_over(report.hazard, report.holder, report.zone_crew, training)
+  for report in open {
+    next = handover.hand_over(report.hazard, report.holder, zone_crews[report.zone_id], training)
     if next != report.holder { moves.get_or_insert(next, []).push(report.id) }
   }
 

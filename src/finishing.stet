@@ -4,7 +4,7 @@ import sql
 import server/db { Tx }
 import server/http
 import server/verbs { Verbs }
-import ./access { Lead, Squares }
+import ./access { Lead, Reports, Squares }
 import ./grid { Area, Square }
 import ./plots { Plot }
 import ./zones
@@ -14,7 +14,7 @@ pub fn add_routes(edit router: http.Router<Text>) { router.change("POST /squares
 // Finishes all of the area, or none of it. A square that's finished already keeps its first crew.
 fn finish(lead: Lead, edit tx: Tx, area: Area) {
   turn = access.take_turn(edit tx)
-  inside = is_inside(area)
+  inside = is_inside<Squares>(area)
   found = tx.all<Plot>("select * from {access.squares().where(inside)} order by y, x")
   error.check(
     found.size == area.width * area.height,
@@ -31,7 +31,7 @@ fn finish(lead: Lead, edit tx: Tx, area: Area) {
   }
 
   blocked = tx.one<Square>("""
-    select x, y from {access.squares().where(inside)} join {access.reports()} using (x, y)
+    select x, y from {access.reports().where(is_inside<Reports>(area))}
     where status = 'open' order by y, x limit 1
     """)
   if blocked is some(at) {
@@ -43,6 +43,6 @@ fn finish(lead: Lead, edit tx: Tx, area: Area) {
   )
 }
 
-fn is_inside(area: Area) -> sql.Where<Squares> {
+fn is_inside<Table: sql.Named>(area: Area) -> sql.Where<Table> {
   "x >= {area.x} and x < {area.x + area.width} and y >= {area.y} and y < {area.y + area.height}"
 }

@@ -7,6 +7,7 @@ import server/verbs { Verbs }
 import ./access { Viewer }
 import ./handover { Hazard }
 import ./plots { State }
+import ./reports
 import ./site
 import ./zones
 
@@ -47,12 +48,11 @@ fn show_progress(_: Viewer, edit tx: Tx) -> Progress {
   crew_names =
     Map.of(tx.all<CrewName>("select * from {access.crews()}"), crew => (crew.id, copy crew.name))
   open = tx.all<OpenReports>("""
-    select zone_id, hazard, crew_id, count(*)
-    from {access.reports()} join {access.squares()} using (x, y)
+    select zone_id, hazard, crew_id, count(*) from {reports.with_zones()} as report
     where status = 'open' group by zone_id, hazard, crew_id order by hazard, crew_id
     """)
 
-  open_by_zone = open.group_by(reports => reports.zone_id)
+  open_by_zone = open.group_by(group => group.zone_id)
   parts = zones.load_all(edit tx)
     .map(zone => describe(zone, open_by_zone.get(zone.id.value) else [], crew_names))
 
@@ -62,20 +62,20 @@ fn show_progress(_: Viewer, edit tx: Tx) -> Progress {
     finished: parts.sum(zone => zone.finished),
     approved: parts.sum(zone => zone.approved),
     hazards_without_crew: open
-      .filter(reports => reports.hazard is not none and reports.crew_id is none)
-      .sum(reports => reports.count),
+      .filter(group => group.hazard is not none and group.crew_id is none)
+      .sum(group => group.count),
     zones: parts,
   }
 }
 
 fn describe(zone: zones.Zone, open: [OpenReports], crew_names: Map<Int, Text>) -> ZoneProgress {
   var litter_piles = 0, hazards = List<Hazards>()
-  for reports in open {
-    if reports.hazard is some(hazard) {
-      crew = reports.crew_id.map(id => copy crew_names[id])
-      hazards.push(Hazards { hazard, crew, count: reports.count })
+  for group in open {
+    if group.hazard is some(hazard) {
+      crew = group.crew_id.map(id => copy crew_names[id])
+      hazards.push(Hazards { hazard, crew, count: group.count })
     } else {
-      litter_piles += reports.count
+      litter_piles += group.count
     }
   }
 

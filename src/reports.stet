@@ -26,14 +26,14 @@ pub fn add_routes(edit router: http.Router<Text>) {
   router.change("POST /reports/:id/dismiss", dismiss_report)
 }
 
-type Kind = litter | hazard
+pub type Kind = litter | hazard
 Kind is Row
 
-type Status = open | cleared | dismissed
+pub type Status = open | cleared | dismissed
 Status is Row
 
 // `crew_id` is who has an open report, and `cleared_by` is the crew that dealt with it.
-data Report is Row {
+pub data Report is Row {
   id: Id<Reports>,
   x: Int,
   y: Int,
@@ -43,14 +43,26 @@ data Report is Row {
   note: Text,
   status: Status,
   crew_id: Int?,
+  is_hand_picked: Bool = false,
   cleared_by: Int?,
   reported_at: Moment,
 }
 
-Report is Json { writes_null = true }
+Report is Json {
+  writes_null = true
+  skip is_hand_picked
+}
 
-fn with_zones() -> sql.Rows<Report> {
-  "select report.*, square.zone_id from {access.reports()} join {access.squares()} using (x, y)"
+Report is row_ids.Searchable
+
+// Use this in place of a join with the squares. Postgres takes a zone that's newer than its
+// statistics to be tiny, so in a join it may search the whole zone for each report.
+pub fn with_zones() -> sql.Rows<Report> {
+  """
+    select report.*,
+      (select zone_id from {access.squares()} where square.x = report.x and square.y = report.y) as zone_id
+    from {access.reports()}
+    """
 }
 
 fn find(edit tx: Tx, id: Int) -> Report { error.found(tx.find<Report>(with_zones(), id)) }
@@ -123,7 +135,7 @@ fn pick_crew(_: Manager, edit tx: Tx, id: Int, choice: crews.Choice) -> Report {
     else fail error.conflict("Litter always goes to its zone's crew.", code: "not_a_hazard")
 
   crew_id = choice.checked(edit tx)
-  if crew_id is none and not is_hand_picked(edit tx, id) { return report }
+  if crew_id is none and not report.is_hand_picked { return report }
 
   wanted = Holder { crew_id, is_hand_picked: crew_id is not none }
   zone = zones.find(edit tx, report.zone_id)
@@ -137,10 +149,6 @@ fn pick_crew(_: Manager, edit tx: Tx, id: Int, choice: crews.Choice) -> Report {
 
   dispatch.save_holder(edit tx, turn, [id], holder)
   find(edit tx, id)
-}
-
-fn is_hand_picked(edit tx: Tx, id: Int) -> Bool {
-  row.required(tx.one<Bool>("select is_hand_picked from {access.reports()} where id = {id}"))
 }
 
 fn clear_report(lead: Lead, edit tx: Tx, id: Int) -> Report {

@@ -29,7 +29,7 @@ pub fn find(edit tx: Tx, id: Int) -> ZoneRow {
   )
 }
 
-fn find_several(edit tx: Tx, ids: [Int]) -> List<ZoneRow> {
+pub fn find_several(edit tx: Tx, ids: [Int]) -> List<ZoneRow> {
   tx.all<ZoneRow>("select * from {access.zones()} where id = any({ids}) order by id")
 }
 
