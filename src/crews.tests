@@ -1,4 +1,5 @@
 import keys
+import tasks
 import server/scenarios
 import ./scenes { hire_crew, manager, refusal, server_keys, with_server }
 
@@ -14,6 +15,18 @@ test "a manager adds crews, each with a name of its own" {
   })
 }
 
+test "a crew's name is taken however it's typed" {
+  with_server(() => {
+    _ = hire_crew("Café")
+    for name in [`Café `, ` Café`, `CAFÉ`, `Cafe\u0301`] {
+      reply = manager().post("/crews", `{"name":"` + name + `"}`)
+      expect reply.status() == 409 and reply.text_at("code") == "name_taken"
+    }
+
+    expect manager().post("/crews", `{"name":"Cafe"}`).status() == 201
+  })
+}
+
 test "a manager replaces a crew's training" {
   with_server(() => {
     red = hire_crew("Red", [:sharps, :gas, :gas])
@@ -24,5 +37,13 @@ test "a manager replaces a crew's training" {
     expect manager().put(path, chemical).json_at("training") == `["chemical"]`
     expect manager().put(path, `{"training":["dragons"]}`).status() == 400
     expect manager().put("/crews/9/training", chemical).status() == 404
+  })
+}
+
+test "of two crews that are added at once with one name, only one is saved" {
+  with_server(() => {
+    bodies = [`{"name":"Red"}`, `{"name":"red "}`]
+    expect tasks.map_index(2, i => manager().post("/crews", bodies[i]).status()).sorted()
+      == [201, 409]
   })
 }
