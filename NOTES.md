@@ -22,7 +22,7 @@
 - A database holds one site. It's a rectangle of up to 200 by 200 squares, and can't be resized. That limit lets any request take in the whole site.
 - A redrawn zone always gets a new id, even if its shape is the same. A request that names an old id is refused, so nobody approves or redraws ground that they haven't seen.
 - If crews covered the same number of squares, the one that finished more of the zone gets it, and then the one that was added first. Squares that had no crew don't count, and a zone made only of those has no crew.
-- A crew may have any number of zones. Crews' names are unique, and zones' names needn't be.
+- A crew may have any number of zones. A new crew's name has to differ from the others by more than case, spaces at either end or how an accent was typed. Zones' names needn't be unique.
 - The areas in a redraw mustn't overlap, even within one zone.
 - A new report makes its square unfinished and unapproved. Clearing or dismissing the report doesn't undo that.
 - Finishing a square again changes nothing, so the first crew keeps the credit.

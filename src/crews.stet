@@ -2,6 +2,7 @@
 import error
 import json { Json }
 import sql { Row }
+import unicode
 import server/db { Page, Tx }
 import server/http { Created }
 import server/row
@@ -36,11 +37,14 @@ data NewCrew is Json { name: Name, training: List<Hazard> = [] }
 
 fn add_crew(_: Manager, edit tx: Tx, new: NewCrew) -> Created<Crew> {
   turn = access.take_turn(edit tx)
-  id = tx.execute_one<Int>("""
-    insert into {turn.crews()} (name) values ({new.name}) on conflict (name) do nothing returning id
-    """)
-    else fail error.conflict("Another crew has that name.", code: "name_taken")
+  key = unicode.name_key(new.name)
+  if tx.all<Text>("select name from {access.crews()}").any(name => unicode.name_key(name) == key) {
+    fail error.conflict("Another crew has that name.", code: "name_taken")
+  }
 
+  id = row.required(
+    tx.execute_one<Int>("insert into {turn.crews()} (name) values ({new.name}) returning id")
+  )
   save_training(edit tx, turn, id, new.training)
   Created(row.required(tx.find<Crew>(crews_with_training(), id)))
 }
