@@ -4,6 +4,8 @@
 - **What does "the crew that already covered most of it" mean?** Here a crew covers the squares of the zones that it was given, whether or not it has finished them. The crew with the most squares of the new zone gets it, even with less than half. Finished squares only break a tie. The other reading is "finished the most squares".
 - **What if that crew lacks the training for a hazard in the zone?** It still gets the zone, but not the hazard. That stays with the trained crew that had it, or else waits with no crew, where the manager and the landowner can see it.
 - **Does joining an approved zone to an unapproved one destroy the approval?** No. The joined zone isn't approved, and the inspection doesn't stand for it. But each square remembers its approval, so the inspection stands again if those squares become a zone of their own.
+- **Has an inspection lapsed if it still stands somewhere else?** A redraw's `lapsed_inspections` only looks at the zones that it replaces. So it can list one that still stands for another zone, as `GET /inspections` shows. The other reading is to list only those that now stand for nothing.
+- **Where does a hazard go when a hand pick is undone?** To its zone's crew if that's trained, and otherwise it waits. It doesn't go back to the crew that had it before the pick, or stay with the one that was picked.
 - **Who inspects?** The spec doesn't say. The manager and people with the role `inspector` do. The landowner only looks.
 
 ## Rules that must always hold
@@ -31,3 +33,4 @@
 - A waiting hazard only goes to another zone's crew if a manager picks that crew.
 - Everyone who's signed in may read everything except the accounts, including the notes on reports and inspections.
 - Crews, accounts, reports and inspections are never deleted. Revoking the first account's token doesn't affect ADMIN_TOKEN.
+- A write that has already been received when its token is revoked may still be saved.

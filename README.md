@@ -32,7 +32,7 @@ The roles are `manager`, `inspector`, `lead` and `landowner`. Squares are counte
 | Route | Who | What it does |
 |-|-|-|
 | `POST /site` | manager | Lays out `{name, width, height}`, once, as one zone |
-| `POST /redraws` | manager | Replaces the zones in `replaces` with `zones`, each `{name, areas}`, on the same ground. One may leave out `areas` and take the rest, so a join is `{"replaces": [2, 3], "zones": [{"name": "Both"}]}`. Replies with the new `zones` and the `lapsed_inspections` |
+| `POST /redraws` | manager | Replaces the zones in `replaces` with `zones`, each `{name, areas}`, on the same ground. One may leave out `areas` and take the rest, so a join is `{"replaces": [2, 3], "zones": [{"name": "Both"}]}`. Replies with the new `zones`, and the `lapsed_inspections`, which stood for a replaced zone and stand for no new one |
 | `PUT /zones/:id/crew` | manager | Gives the zone to `{crew_id}`, which may be null |
 | `POST /crews`, `PUT /crews/:id/training` | manager | Adds `{name, training}`, or replaces its `{training}`, a list of hazards |
 | `POST /reports` | all but the landowner | Logs `{x, y, kind, hazard, note}`. The kind is `litter` or `hazard`. A hazard is `sharps`, `biological`, `chemical`, `gas`, `electrical`, `structural` or `unidentified` |
@@ -44,7 +44,7 @@ The roles are `manager`, `inspector`, `lead` and `landowner`. Squares are counte
 | `GET /progress` | all | Each zone's state (`in_progress`, `finished` or `approved`), crew, litter and hazards, and who has those |
 | `GET /site` | all | The map, as `zone_ids[y][x]` |
 | `GET /zones`, `/zones/:id`, `/zones/:id/squares` | all | Zones, with the inspections that stand for them, and their squares |
-| `GET /reports`, `/reports/:id` | all | Filter by `zone_id`, `crew_id`, `kind`, `status` (`open`, `cleared` or `dismissed`) and `has_crew` |
+| `GET /reports`, `/reports/:id` | all | Filter by `zone_id`, `crew_id`, `kind`, `status` (`open`, `cleared` or `dismissed`) and `has_crew`. A zone that's been replaced gets 404 |
 | `GET /crews`, `/inspections` | all | An inspection lists the zones that it `stands_for` now |
 | `GET` and `POST /accounts`, `POST` and `DELETE /accounts/:id/token` | manager | Lists and adds `{name, role, crew_id}`, and issues and revokes tokens |
 
@@ -60,7 +60,7 @@ Reports, inspections, crews and accounts come in pages: pass a reply's `next` as
 - The crew that's chosen for a hazard is trained for it. A hand-picked crew comes first, then the zone's, then the one that has it, and it only waits if none of those is trained.
 - A redrawn zone's crew covered some of it, and no crew covered more. A tie goes to the crew that finished more, and then to the older one. The zone only has no crew if none of it had one.
 
-These proofs stop at those functions' arguments and results. One more covers every route: a change takes its turn before it reads the site, its zones, squares, reports or inspections, or the crews and their training. That the turn keeps other changes out is only tested.
+These proofs stop at those functions' arguments and results. One more covers every route that changes the site, its zones, squares, reports or inspections, or the crews and their training: it takes its turn before it reads any of them. That the turn keeps other changes out is only tested.
 
 **Checked by the database at every commit,** whichever route or program writes. These aren't proved, so a route that broke one would fail and save nothing:
 - The site is laid out with all its squares. Each has one zone that exists, and each zone is one connected patch with at least one square.
@@ -69,8 +69,10 @@ These proofs stop at those functions' arguments and results. One more covers eve
 - An open hazard's crew has the training. Open litter is with its zone's crew, and so is a hazard that isn't hand-picked, if that crew is trained. If another program's write races the server's, that last rule needs it to be at read committed, which is Postgres's default.
 - No square, report or inspection is deleted, no report is moved, and no inspection is changed.
 
+These checks don't stop another program from adding a zone outside the site, or from redrawing and then changing squares if it runs `set constraints all immediate` in between.
+
 The server won't start on an older database with a zone that's empty or in pieces, a report with the wrong crew or an approval by a failed inspection. Its log names the rule.
 
-**Only tested:** reading a request, loading the facts for each decision, and writing the reply. So it's only tested that a redrawn zone is saved with the crew that was chosen, that a hazard stays with the crew that had it, that a redraw closes no report, that an inspection marks the right squares, and that `GET /progress`, `lapsed_inspections` and `stands_for` are right. The server is compared with a plain model on all of those, over random mornings. Roles, retries, pages, requests that race and reads during a redraw have scenes of their own.
+**Only tested:** reading a request, loading the facts for each decision, and writing the reply. So it's only tested that a redrawn zone is saved with the crew that was chosen, that a hazard stays with the crew that had it unless a pick is undone, that a redraw closes no report, that an inspection marks the right squares, and that `GET /progress`, `lapsed_inspections` and `stands_for` are right. The server is compared with a plain model on all of those, over random mornings. Roles, retries, pages, requests that race and reads during a redraw have scenes of their own.
 
-test/full_size.py runs a 200 by 200 site through two copies of the server. There a redraw of the whole site takes up to about three seconds, and other writes wait for it.
+test/full_size.py runs a 200 by 200 site through two copies of the server. There a redraw of the whole site takes up to about three seconds, and other writes wait for it. If more than a dozen are waiting, most reads wait too. test/stale_statistics.py, which needs psql, limits how many rows a request reads on that site when Postgres's statistics are out of date.

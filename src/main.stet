@@ -20,8 +20,9 @@ import ./reports
 import ./site
 import ./zones
 
-// No route reads about the cleanup before it takes its turn, so none saves a decision that rests on
-// what another request has since changed. The first case is for a transaction that's run again.
+// A route that takes a turn reads nothing about the cleanup before that, so it can't save a
+// decision that rests on what another request has since changed. One that takes no turn may read
+// those tables, but can't write them. The first case is for a transaction that's run again.
 claim before access.take_turn(_) inside db.change {
   access.take_turn called
     or (access.site never called
