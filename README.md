@@ -35,7 +35,7 @@ The roles are `manager`, `inspector`, `lead` and `landowner`. Squares are counte
 | `POST /redraws` | manager | Replaces the zones in `replaces` with `zones`, each `{name, areas}`, on the same ground. One may leave out `areas` and take the rest, so a join is `{"replaces": [2, 3], "zones": [{"name": "Both"}]}`. Replies with the new `zones`, and the `lapsed_inspections`, which stood for a replaced zone and stand for no new one |
 | `PUT /zones/:id/crew` | manager | Gives the zone to `{crew_id}`, which may be null |
 | `POST /crews`, `PUT /crews/:id/training` | manager | Adds `{name, training}`, or replaces its `{training}`, a list of hazards |
-| `POST /reports` | all but the landowner | Logs `{x, y, kind, hazard, note}`. The kind is `litter` or `hazard`. A hazard is `sharps`, `biological`, `chemical`, `gas`, `electrical`, `structural` or `unidentified` |
+| `POST /reports` | all but the landowner | Logs `{x, y, kind, hazard, note, minutes}`. It takes 1 to 600 minutes to deal with, or 10 if that's left out. The kind is `litter` or `hazard`. A hazard is `sharps`, `biological`, `chemical`, `gas`, `electrical`, `structural` or `unidentified` |
 | `PUT /reports/:id/crew` | manager | Hand-picks a trained `{crew_id}` for a hazard. Null takes it back from the crew that was picked, and does nothing if none was |
 | `POST /reports/:id/clear` | lead of the report's crew | Closes it as dealt with |
 | `POST /reports/:id/dismiss` | manager | Closes it as a mistake |

@@ -140,7 +140,7 @@ pub type Reports {}
 
 Reports is tables.Shared {
   name = "report"
-  fixed = ["x", "y", "kind", "hazard"]
+  fixed = ["x", "y", "kind", "hazard", "minutes"]
 }
 
 pub Reports is row_ids.Table {

@@ -138,5 +138,9 @@ pub Migrations is db.Schema {
           where square.x between 0 and new.width - 1 and square.y between 0 and new.height - 1)
         """,
     ).ignorable(),
+    db.step(
+      "add_report_minutes",
+      "alter table report add minutes int not null default 10 check (minutes between 1 and 600)",
+    ).ignorable(),
   ]
 }

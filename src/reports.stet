@@ -41,6 +41,7 @@ pub data Report is Row {
   kind: Kind,
   hazard: Hazard?,
   note: Text,
+  minutes: Int,
   status: Status,
   crew_id: Int?,
   is_hand_picked: Bool = false,
@@ -91,12 +92,15 @@ fn list_reports(_: Viewer, edit tx: Tx, filter: Filter, paging: Paging) -> Page<
   tx.page<Report>(rows, "id", paging.page())
 }
 
+type Minutes = Int where 1 <= it <= 600
+
 data NewReport is Json {
   x: Coordinate,
   y: Coordinate,
   kind: Kind,
   hazard: Hazard?,
   note: Note = "",
+  minutes: Minutes = 10,
 }
 
 // A lead may log what they see in any zone.
@@ -113,8 +117,9 @@ fn log_report(_: Worker, edit tx: Tx, new: NewReport) -> Created<Report> {
   zone = zones.find(edit tx, plot.zone_id)
   holder = handover.hand_over(new.hazard, Holder {}, zone.crew_id, dispatch.load_training(edit tx))
   id = row.required(tx.execute_one<Int>("""
-    insert into {turn.reports()} (x, y, kind, hazard, note, crew_id)
-    values ({new.x}, {new.y}, {new.kind}, {new.hazard}, {new.note}, {holder.crew_id}) returning id
+    insert into {turn.reports()} (x, y, kind, hazard, note, minutes, crew_id)
+    values ({new.x}, {new.y}, {new.kind}, {new.hazard}, {new.note}, {new.minutes}, {holder.crew_id})
+    returning id
     """))
 
   // The square isn't clean after all, so an inspection that passed it no longer counts there.

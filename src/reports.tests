@@ -90,3 +90,19 @@ test "a lead's retry doesn't log a pile twice" {
     expect lead.get("/reports").int_at("items.size") == 1
   })
 }
+
+test "a report takes 1 to 600 minutes, or else 10" {
+  with_server(() => {
+    _ = lay_out(1, 1)
+    expect log(manager(), 0, 0, :gas).int_at("minutes") == 10
+    expect log(manager(), 0, 0, minutes: 1).int_at("minutes") == 1
+    expect log(manager(), 0, 0, minutes: 600).int_at("minutes") == 600
+    for minutes in ["0", "601", "2.5", "-1", "null", `"5"`] {
+      body = `{"x":0,"y":0,"kind":"litter","minutes":` + minutes + "}"
+      expect manager().post("/reports", body).status() == 400
+    }
+
+    listed = manager().get("/reports")
+    expect listed.int_at("items.size") == 3 and listed.int_at("items.2.minutes") == 600
+  })
+}

@@ -69,12 +69,17 @@ pub fn join(zones: [Int]) -> Reply {
 pub fn site_map() -> Text { manager().get("/site").json_at("zone_ids") }
 
 // Logs litter, unless it's given a hazard.
-pub fn log(client: TestClient, x: Int, y: Int, hazard: Hazard? = none) -> Reply {
+pub fn log(
+  client: TestClient,
+  x: Int,
+  y: Int,
+  hazard: Hazard? = none,
+  minutes: Int? = none,
+) -> Reply {
   kind = if hazard is none { "litter" } else { "hazard" }
-  client.post(
-    "/reports",
-    json.object().put("x", x).put("y", y).put("kind", kind).put("hazard", hazard).finish(),
-  )
+  var body = json.object().put("x", x).put("y", y).put("kind", kind).put("hazard", hazard)
+  if minutes is some(given) { body = body.put("minutes", given) }
+  client.post("/reports", body.finish())
 }
 
 pub fn train(crew: Crew, training: List<Hazard>) -> Reply {

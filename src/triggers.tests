@@ -34,6 +34,7 @@ test "a morning that the first release began goes on after an upgrade" {
   with_first_release([morning], true, () => {
     expect site_map() == "[[11,12,12]]"
     expect manager().get("/zones/11").text_at("state") == "approved"
+    expect manager().get("/reports/1").int_at("minutes") == 10
     expect join([11, 12]).int_at("zones.0.approved") == 1
   })
 }
