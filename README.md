@@ -50,6 +50,8 @@ The roles are `manager`, `inspector`, `lead` and `landowner`. Squares are counte
 
 Litter goes to its zone's crew. A hazard goes to the first of these that's trained for it: a hand-picked crew, the zone's crew, and the crew that already has it. Otherwise it waits with no crew.
 
+Zones, crews and the progress show `minutes_left`, in which an unfinished square counts 5. A zone's are its unfinished squares and open reports. A crew's are its zones' unfinished squares, and the open reports that it has anywhere.
+
 Reports, inspections, crews and accounts come in pages: pass a reply's `next` as `?after=`. A write that's repeated with the same `Idempotency-Key` header is only done once, except for issuing a token. A refusal is `{"error": …}`, often with a `code`.
 
 ## What's proved, and what isn't

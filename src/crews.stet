@@ -12,14 +12,17 @@ import ./access { Crews, Manager, Turn, Viewer }
 import ./dispatch
 import ./handover { Hazard }
 import ./inputs { Name, Paging }
+import ./workload
 
 pub fn add_routes(edit router: http.Router<Text>) {
-  router.read("GET /crews", list_crews)
+  router.query("GET /crews", list_crews)
   router.change("POST /crews", add_crew)
   router.change("PUT /crews/:id/training", set_training)
 }
 
-data Crew is Json, Row { id: Id<Crews>, name: Text, training: List<Hazard> }
+data Crew is Json { id: Id<Crews>, name: Text, training: List<Hazard>, minutes_left: Int = 0 }
+Crew is Row { skip minutes_left }
+Crew is row_ids.Searchable
 
 fn crews_with_training() -> sql.Rows<Crew> {
   """
@@ -29,8 +32,16 @@ fn crews_with_training() -> sql.Rows<Crew> {
     """
 }
 
-fn list_crews(_: Viewer, paging: Paging) -> Page<Crew> {
-  db.page<Crew>(crews_with_training(), "id", paging.page())
+fn load(edit tx: Tx, id: Int) -> Crew {
+  crew = row.required(tx.find<Crew>(crews_with_training(), id))
+  Crew { ..crew, minutes_left: workload.of_crews(edit tx, [id])[id] }
+}
+
+fn list_crews(_: Viewer, edit tx: Tx, paging: Paging) -> Page<Crew> {
+  var page = tx.page<Crew>(crews_with_training(), "id", paging.page())
+  minutes = workload.of_crews(edit tx, page.items.map(crew => crew.id.value))
+  for edit crew in page.items { crew.minutes_left = minutes[crew.id.value] }
+  page
 }
 
 data NewCrew is Json { name: Name, training: List<Hazard> = [] }
@@ -46,7 +57,7 @@ fn add_crew(_: Manager, edit tx: Tx, new: NewCrew) -> Created<Crew> {
     tx.execute_one<Int>("insert into {turn.crews()} (name) values ({new.name}) returning id")
   )
   save_training(edit tx, turn, id, new.training)
-  Created(row.required(tx.find<Crew>(crews_with_training(), id)))
+  Created(load(edit tx, id))
 }
 
 data NewTraining is Json { training: List<Hazard> }
@@ -56,7 +67,7 @@ fn set_training(_: Manager, edit tx: Tx, id: Int, new: NewTraining) -> Crew {
   _ = error.found(tx.find<Crew>(crews_with_training(), id))
   save_training(edit tx, turn, id, new.training)
   dispatch.review_hazards(edit tx, turn)
-  row.required(tx.find<Crew>(crews_with_training(), id))
+  load(edit tx, id)
 }
 
 fn save_training(edit tx: Tx, turn: Turn, crew_id: Int, hazards: [Hazard]) {

@@ -1,6 +1,5 @@
 // A lead logs the squares that their crew has finished.
 import error
-import sql
 import server/db { Tx }
 import server/http
 import server/verbs { Verbs }
@@ -14,7 +13,7 @@ pub fn add_routes(edit router: http.Router<Text>) { router.change("POST /squares
 // Finishes all of the area, or none of it. A square that's finished already keeps its first crew.
 fn finish(lead: Lead, edit tx: Tx, area: Area) {
   turn = access.take_turn(edit tx)
-  inside = is_inside<Squares>(area)
+  inside = area.condition<Squares>()
   found = tx.all<Plot>("select * from {access.squares().where(inside)} order by y, x")
   error.check(
     found.size == area.width * area.height,
@@ -31,7 +30,7 @@ fn finish(lead: Lead, edit tx: Tx, area: Area) {
   }
 
   blocked = tx.one<Square>("""
-    select x, y from {access.reports().where(is_inside<Reports>(area))}
+    select x, y from {access.reports().where(area.condition<Reports>())}
     where status = 'open' order by y, x limit 1
     """)
   if blocked is some(at) {
@@ -41,8 +40,4 @@ fn finish(lead: Lead, edit tx: Tx, area: Area) {
   tx.execute(
     "update {turn.squares().where(inside)} set finished_by = {lead.crew_id} where finished_by is null"
   )
-}
-
-fn is_inside<Table: sql.Named>(area: Area) -> sql.Where<Table> {
-  "x >= {area.x} and x < {area.x + area.width} and y >= {area.y} and y < {area.y + area.height}"
 }

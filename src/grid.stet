@@ -129,3 +129,27 @@ pub fn Area.squares(self) -> List<Square> {
 
   squares
 }
+
+// For the rows of a table that has an x and a y.
+pub fn Area.condition<Table: sql.Named>(self) -> sql.Where<Table> {
+  "x >= {@x} and x < {@x + @width} and y >= {@y} and y < {@y + @height}"
+}
+
+// Returns the smallest area that holds the squares.
+pub fn bounds(squares: [Square]) -> Area {
+  require not squares.is_empty()
+
+  (xs, ys) = (squares.map(square => square.x), squares.map(square => square.y))
+  ((x, width), (y, height)) = (extent(xs), extent(ys))
+  Area { x, y, width, height }
+}
+
+fn extent(coordinates: [Coordinate]) -> (Coordinate, Side) {
+  var low = coordinates[0], high = coordinates[0]
+  for coordinate in coordinates {
+    low = min(low, coordinate)
+    high = max(high, coordinate)
+  }
+
+  (low, high - low + 1)
+}

@@ -31,3 +31,6 @@ test "the largest site is one patch, and its edges don't wrap around" {
   edges = site.filter(square => square.x == 0 or square.x == max_side - 1)
   expect patch_around(site[0], Set.of(edges)).squares.size == max_side
 }
+
+expect bounds(drawn(". .#").keys()) == Area { x: 1, y: 1 }
+expect bounds(drawn(". ..# .### ..# ..#").keys()) == Area { x: 1, y: 1, width: 3, height: 4 }

@@ -6,8 +6,8 @@ import random { Rng }
 import server/scenarios { Reply, TestClient }
 import ./handover { Hazard }
 import ./scenes {
-  Crew, add_person, area_json, finish_area, hire_crew, join, lay_out, log, manager, pass, pick,
-  refusal, server_keys, train, with_server,
+  Crew, add_person, area_json, crew_minutes, finish_area, hire_crew, join, lay_out, log, manager,
+  pass, pick, refusal, server_keys, train, with_server,
 }
 
 with scenarios, Keys, keys.KeyChecks = server_keys()
@@ -25,7 +25,14 @@ data Cell {
   failed_by: Int? = none,
 }
 
-data Item { id: Int, cell: Int, hazard: Hazard?, crew: Int? = none, is_picked: Bool = false }
+data Item {
+  id: Int,
+  cell: Int,
+  hazard: Hazard?,
+  minutes: Int,
+  crew: Int? = none,
+  is_picked: Bool = false,
+}
 
 data Model {
   crews: List<Crew>,
@@ -59,6 +66,22 @@ fn Model.standing(self, zones: [Int]) -> List<Int> {
     })
 
   Set.of(ids).keys().sorted()
+}
+
+fn minutes_of(cells: [Cell], items: [Item]) -> Int {
+  5 * cells.count(cell => cell.finisher is none) + items.sum(item => item.minutes)
+}
+
+fn Model.items_on(self, cells: [Cell]) -> List<Item> {
+  @open.filter(item => cells.has(@cells[item.cell]))
+}
+
+// A crew's minutes on just these squares.
+fn Model.crew_minutes(self, crew: Int, cells: [Cell]) -> Int {
+  minutes_of(
+    cells.filter(cell => @zone_crews[cell.zone] == some(crew)),
+    @items_on(cells).filter(item => item.crew == some(crew)),
+  )
 }
 
 fn Model.is_trained(self, crew: Int?, hazard: Hazard) -> Bool {
@@ -205,9 +228,10 @@ fn Model.give(edit self, zone: Int, crew: Int?) {
   @zone_crews[zone] = crew
 }
 
-fn Model.report(edit self, by: Crew, at: Int, hazard: Hazard?) {
+fn Model.report(edit self, by: Crew, at: Int, hazard: Hazard?, minutes: Int?) {
   cell = @cells[at]
-  @open.push(Item { id: log(by.lead, cell.x, cell.y, hazard).int_at("id"), cell: at, hazard })
+  id = log(by.lead, cell.x, cell.y, hazard, minutes).int_at("id")
+  @open.push(Item { id, cell: at, hazard, minutes: minutes else 10 })
   @cells[at] = Cell { ..cell, finisher: none, passed_by: none }
 }
 
@@ -242,6 +266,7 @@ fn Model.dismiss(edit self, index: Int) {
 fn Model.step(edit self, edit rng: Rng) {
   (crew, at) = (one_of(edit rng, @crews), rng.below(@cells.size))
   (cell, hazard) = (@cells[at], one_of(edit rng, [Hazard.gas, :sharps]))
+  minutes = one_of(edit rng, [some(1), 5, 12, 600, none])
   match rng.below(25) {
     0..=4 => @redraw(edit rng)
     5..=7 => @give(cell.zone, crew.id)
@@ -251,8 +276,8 @@ fn Model.step(edit self, edit rng: Rng) {
       expect train(crew, hazards).status() == 200
       @training[crew.id] = hazards
     }
-    10 => @report(crew, at, none)
-    11 | 12 => @report(crew, at, hazard)
+    10 => @report(crew, at, none, minutes)
+    11 | 12 => @report(crew, at, hazard, minutes)
     13 | 14 => if not @open.is_empty() { @hand_pick(rng.below(@open.size), crew.id) }
     15 => for i in 0..@open.size { @hand_pick(i, none) }
     16 => @clear(crew)
@@ -275,17 +300,18 @@ fn Model.step(edit self, edit rng: Rng) {
 }
 
 // The counts that a zone and the progress have in common.
-fn compare_counts(reply: Reply, prefix: Str, cells: [Cell]) {
+fn Model.compare_counts(self, reply: Reply, prefix: Str, cells: [Cell]) {
   expect reply.int_at("{prefix}squares") == cells.size
   expect reply.int_at("{prefix}finished") == cells.count(cell => cell.finisher is not none)
   expect reply.int_at("{prefix}approved") == cells.count(cell => cell.passed_by is not none)
+  expect reply.int_at("{prefix}minutes_left") == minutes_of(cells, @items_on(cells))
 }
 
 fn Model.compare_zone(self, reply: Reply, path: Str, zone: Int) {
   expect reply.int_at("{path}.id") == zone and reply.text_at("{path}.state") == @state(zone)
   expect reply.json_at("{path}.crew_id") == json.encode(@zone_crews[zone])
   expect reply.json_at("{path}.inspections") == json.encode(@standing([zone]))
-  compare_counts(reply, "{path}.", @cells_of(zone))
+  @compare_counts(reply, "{path}.", @cells_of(zone))
 }
 
 fn Model.compare_map(self) {
@@ -339,7 +365,7 @@ fn hazards_json(items: [Item]) -> Text {
 
 fn Model.compare_progress(self) {
   shown = @landowner.get("/progress")
-  compare_counts(shown, "", @cells)
+  @compare_counts(shown, "", @cells)
   expect shown.int_at("hazards_without_crew")
     == @open.count(item => item.hazard is not none and item.crew is none)
 
@@ -350,7 +376,7 @@ fn Model.compare_progress(self) {
     expect shown.json_at("zones.{i}.crew") == name_json(@zone_crews[zone])
     expect shown.int_at("zones.{i}.litter_piles") == items.count(item => item.hazard is none)
     expect shown.json_at("zones.{i}.hazards") == hazards_json(items)
-    compare_counts(shown, "zones.{i}.", @cells_of(zone))
+    @compare_counts(shown, "zones.{i}.", @cells_of(zone))
 
     // Whatever the model says of its state, a square with an open report isn't shown as cleared.
     dirty = Set.of(items.map(item => item.cell)).size
@@ -364,6 +390,7 @@ fn Model.compare_reports(self) {
   for i, item in @open {
     expect reports.int_at("items.{i}.zone_id") == @cells[item.cell].zone
     expect reports.json_at("items.{i}.crew_id") == json.encode(item.crew)
+    expect reports.int_at("items.{i}.minutes") == item.minutes
   }
 
   for zone in @zone_crews.keys() {
@@ -413,6 +440,7 @@ test "the server agrees with a plain model of the morning" (seed: u64) {
       model.compare_reports()
       model.compare_inspections()
       model.compare_progress()
+      expect crew_minutes() == model.crews.map(crew => model.crew_minutes(crew.id, model.cells))
     }
   })
 }

@@ -18,6 +18,7 @@ data Progress is Json {
   squares: Int,
   finished: Int,
   approved: Int,
+  minutes_left: Int,
   hazards_without_crew: Int,
   zones: List<ZoneProgress>,
 }
@@ -30,6 +31,7 @@ data ZoneProgress {
   squares: Int,
   finished: Int,
   approved: Int,
+  minutes_left: Int,
   litter_piles: Int,
   hazards: List<Hazards>,
 }
@@ -61,6 +63,7 @@ fn show_progress(_: Viewer, edit tx: Tx) -> Progress {
     squares: parts.sum(zone => zone.squares),
     finished: parts.sum(zone => zone.finished),
     approved: parts.sum(zone => zone.approved),
+    minutes_left: parts.sum(zone => zone.minutes_left),
     hazards_without_crew: open
       .filter(group => group.hazard is not none and group.crew_id is none)
       .sum(group => group.count),
@@ -87,6 +90,7 @@ fn describe(zone: zones.Zone, open: [OpenReports], crew_names: Map<Int, Text>) -
     squares: zone.squares,
     finished: zone.finished,
     approved: zone.approved,
+    minutes_left: zone.minutes_left,
     litter_piles,
     hazards,
   }

@@ -97,3 +97,15 @@ pub fn finish_area(crew: Crew, x: Int, y: Int, width: Int, height: Int) -> Reply
 pub fn pass(zone: Int) -> Reply {
   manager().post("/zones/{zone}/inspections", `{"passed":true}`)
 }
+
+// Returns the site's one zone, which is Red's, and the crews Red, Blue and Green. None is trained.
+pub fn red_site(width: Int, height: Int) -> (Int, Crew, Crew, Crew) {
+  (zone, red) = (lay_out(width, height), hire_crew("Red"))
+  give_zone(zone, red)
+  (zone, red, hire_crew("Blue"), hire_crew("Green"))
+}
+
+pub fn crew_minutes() -> List<Int> {
+  crews = manager().get("/crews")
+  List.filled_by(crews.int_at("items.size"), i => crews.int_at("items.{i}.minutes_left"))
+}

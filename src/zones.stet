@@ -11,6 +11,7 @@ import ./crews
 import ./dispatch
 import ./grid { Patch, Square }
 import ./plots { Plot, State }
+import ./workload { Workload }
 
 pub fn add_routes(edit router: http.Router<Text>) {
   router.query("GET /zones", list_zones)
@@ -74,12 +75,13 @@ pub data Zone {
   squares: Int,
   finished: Int,
   approved: Int,
+  minutes_left: Int,
   inspections: List<Int>,
 }
 
 pub Zone is Json { writes_null = true }
 
-fn summarize(zone: ZoneRow, its_plots: [Plot]) -> Zone {
+fn summarize(zone: ZoneRow, its_plots: [Plot], work: Workload) -> Zone {
   Zone {
     id: zone.id,
     name: zone.name,
@@ -88,15 +90,21 @@ fn summarize(zone: ZoneRow, its_plots: [Plot]) -> Zone {
     squares: its_plots.size,
     finished: its_plots.count(plot => plot.finished_by is not none),
     approved: its_plots.count(plot => plot.is_approved),
+    minutes_left: its_plots.sum(plot => work.minutes_left(plot)),
     inspections: plots.standing_inspections(its_plots).keys().sorted(),
   }
 }
 
-pub fn load(edit tx: Tx, id: Int) -> Zone { summarize(find(edit tx, id), plots_in(edit tx, [id])) }
+pub fn load(edit tx: Tx, id: Int) -> Zone {
+  (zone, its_plots) = (find(edit tx, id), plots_in(edit tx, [id]))
+  summarize(zone, its_plots, workload.of_plots(edit tx, its_plots))
+}
 
 pub fn load_several(edit tx: Tx, ids: [Int]) -> List<Zone> {
-  by_zone = plots_in(edit tx, ids).group_by(plot => plot.zone_id)
-  find_several(edit tx, ids).map(zone => summarize(zone, by_zone[zone.id.value]))
+  their_plots = plots_in(edit tx, ids)
+  work = workload.of_plots(edit tx, their_plots)
+  by_zone = their_plots.group_by(plot => plot.zone_id)
+  find_several(edit tx, ids).map(zone => summarize(zone, by_zone[zone.id.value], work))
 }
 
 pub fn load_all(edit tx: Tx) -> List<Zone> {

@@ -79,7 +79,7 @@ def morning(analyzed):
         redraw = {"replaces": [zone], "zones": [{"name": "Meadow"}]}
         zone = measured("POST", "/redraws", redraw)["zones"][0]["id"]
 
-    for path in ["/progress", "/site", "/zones", f"/zones/{zone}/squares", "/inspections"]:
+    for path in ["/progress", "/site", "/crews", "/zones", f"/zones/{zone}", f"/zones/{zone}/squares", "/inspections"]:
         measured("GET", path)
     for wanted in ["status=open", f"zone_id={zone}", f"zone_id={zone}&status=open&kind=hazard"]:
         assert measured("GET", f"/reports?{wanted}")["items"]
