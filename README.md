@@ -37,6 +37,7 @@ The roles are `manager`, `inspector`, `lead` and `landowner`. Squares are counte
 | `POST /crews`, `PUT /crews/:id/training` | manager | Adds `{name, training}`, or replaces its `{training}`, a list of hazards |
 | `POST /reports` | all but the landowner | Logs `{x, y, kind, hazard, note, minutes}`. It takes 1 to 600 minutes to deal with, or 10 if that's left out. The kind is `litter` or `hazard`. A hazard is `sharps`, `biological`, `chemical`, `gas`, `electrical`, `structural` or `unidentified` |
 | `PUT /reports/:id/crew` | manager | Hand-picks a trained `{crew_id}` for a hazard. Null takes it back from the crew that was picked, and does nothing if none was |
+| `POST /hazards/assign` | manager | Gives each waiting hazard, oldest first, to the trained crew with the fewest minutes left, counting those just given. A tie goes to the older crew. It isn't a hand pick. Replies with `assigned`, each `{report_id, crew_id}`, and the ids that are still `waiting` |
 | `POST /reports/:id/clear` | lead of the report's crew | Closes it as dealt with |
 | `POST /reports/:id/dismiss` | manager | Closes it as a mistake |
 | `POST /squares/finish` | lead of the zone's crew | Finishes an area that has no open report |

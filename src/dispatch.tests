@@ -1,17 +1,12 @@
-import json
 import keys
 import tasks
 import server/scenarios { Reply }
 import ./scenes {
-  Crew, give_zone, hire_crew, join, lay_out, log, manager, pick, refusal, server_keys,
+  Crew, crew_of, give_zone, hire_crew, join, lay_out, log, manager, pick, refusal, server_keys,
   split_columns, train, with_server,
 }
 
 with scenarios, Keys, keys.KeyChecks = server_keys()
-
-fn crew_of(report: Int) -> Int? {
-  json.decode<Int?>(manager().get("/reports/{report}").json_at("crew_id"))
-}
 
 test "a join hands over the litter, and only the hazards that the new crew is trained for" {
   with_server(() => {

@@ -13,6 +13,7 @@ import ./accounts
 import ./crews
 import ./database
 import ./finishing
+import ./hazards
 import ./inspections
 import ./progress
 import ./redraws
@@ -41,6 +42,7 @@ fn add_routes(edit router: http.Router<Text>) {
   zones.add_routes(edit router)
   redraws.add_routes(edit router)
   reports.add_routes(edit router)
+  hazards.add_routes(edit router)
   finishing.add_routes(edit router)
   inspections.add_routes(edit router)
   progress.add_routes(edit router)

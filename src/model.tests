@@ -6,8 +6,8 @@ import random { Rng }
 import server/scenarios { Reply, TestClient }
 import ./handover { Hazard }
 import ./scenes {
-  Crew, add_person, area_json, crew_minutes, finish_area, hire_crew, join, lay_out, log, manager,
-  pass, pick, refusal, server_keys, train, with_server,
+  Crew, add_person, area_json, assign_hazards, crew_minutes, finish_area, hire_crew, join, lay_out,
+  log, manager, pass, pick, refusal, server_keys, train, with_server,
 }
 
 with scenarios, Keys, keys.KeyChecks = server_keys()
@@ -245,6 +245,26 @@ fn Model.hand_pick(edit self, index: Int, crew: Int?) {
   }
 }
 
+fn Model.assign(edit self) {
+  var assigned = List<Text>(), waiting = List<Int>()
+  for i, item in copy @open {
+    hazard = item.hazard else continue
+    if item.crew is not none { continue }
+    trained = [1, 2, 3].filter(crew => @is_trained(crew, hazard))
+    fewest = trained.map(crew => @crew_minutes(crew, @cells)).min()
+    if trained.first_where(crew => fewest == @crew_minutes(crew, @cells)) is some(crew) {
+      @open[i].crew = crew
+      assigned.push(json.object().put("report_id", item.id).put("crew_id", crew).finish())
+    } else {
+      waiting.push(item.id)
+    }
+  }
+
+  reply = assign_hazards(manager())
+  expect reply.json_at("assigned") == "[{assigned.join(",")}]"
+  expect reply.json_at("waiting") == json.encode(waiting)
+}
+
 // The crew tries to clear every open report.
 fn Model.clear(edit self, crew: Crew) {
   for item in @open {
@@ -267,7 +287,7 @@ fn Model.step(edit self, edit rng: Rng) {
   (crew, at) = (one_of(edit rng, @crews), rng.below(@cells.size))
   (cell, hazard) = (@cells[at], one_of(edit rng, [Hazard.gas, :sharps]))
   minutes = one_of(edit rng, [some(1), 5, 12, 600, none])
-  match rng.below(25) {
+  match rng.below(27) {
     0..=4 => @redraw(edit rng)
     5..=7 => @give(cell.zone, crew.id)
     8 => @give(cell.zone, none)
@@ -286,6 +306,7 @@ fn Model.step(edit self, edit rng: Rng) {
     19 => for zone in @zone_crews.keys() { @approve(zone) }
     20 => @send_back(cell.zone, cell)
     21 => @send_back(cell.zone, none)
+    22 | 23 => @assign()
 
     // By chance alone, few zones would get as far as approval.
     else => if @crews.find_where(each => some(each.id) == @zone_crews[cell.zone]) is some(i) {

@@ -109,3 +109,9 @@ pub fn crew_minutes() -> List<Int> {
   crews = manager().get("/crews")
   List.filled_by(crews.int_at("items.size"), i => crews.int_at("items.{i}.minutes_left"))
 }
+
+pub fn crew_of(report: Int) -> Int? {
+  json.decode<Int?>(manager().get("/reports/{report}").json_at("crew_id"))
+}
+
+pub fn assign_hazards(client: TestClient) -> Reply { client.post("/hazards/assign", "") }
