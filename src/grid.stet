@@ -15,7 +15,7 @@ pub Square is Row
 // Two squares touch if they share a side. A corner isn't enough.
 pub spec fn touch(a: Square, b: Square) -> Bool { (a.x - b.x).abs() + (a.y - b.y).abs() == 1 }
 
-fn Square.neighbors(self) -> List<Square> {
+pub fn Square.neighbors(self) -> List<Square> {
   claim every other: Square { result.has(other) == touch(self, other) }
 
   var found = List<Square>()
