@@ -33,6 +33,7 @@ The roles are `manager`, `inspector`, `lead` and `landowner`. Squares are counte
 |-|-|-|
 | `POST /site` | manager | Lays out `{name, width, height}`, once, as one zone |
 | `POST /redraws` | manager | Replaces the zones in `replaces` with `zones`, each `{name, areas}`, on the same ground. One may leave out `areas` and take the rest, so a join is `{"replaces": [2, 3], "zones": [{"name": "Both"}]}`. Replies with the new `zones`, and the `lapsed_inspections`, which stood for a replaced zone and stand for no new one |
+| `POST /zones/:id/share` | manager | Cuts the zone into 2 to 20 `parts`, each `{name, crew_id}`, for different crews. Replies with the `parts`, each `{zone_id, name, crew_id, bounds, squares, minutes_left}`. With `"preview": true` it saves nothing, and the ids are null |
 | `PUT /zones/:id/crew` | manager | Gives the zone to `{crew_id}`, which may be null |
 | `POST /crews`, `PUT /crews/:id/training` | manager | Adds `{name, training}`, or replaces its `{training}`, a list of hazards |
 | `POST /reports` | all but the landowner | Logs `{x, y, kind, hazard, note, minutes}`. It takes 1 to 600 minutes to deal with, or 10 if that's left out. The kind is `litter` or `hazard`. A hazard is `sharps`, `biological`, `chemical`, `gas`, `electrical`, `structural` or `unidentified` |
@@ -54,6 +55,13 @@ Litter goes to its zone's crew. A hazard goes to the first of these that's train
 Zones, crews and the progress show `minutes_left`, in which an unfinished square counts 5. A zone's are its unfinished squares and open reports. A crew's are its zones' unfinished squares, and the open reports that it has anywhere.
 
 Reports, inspections, crews and accounts come in pages: pass a reply's `next` as `?after=`. A write that's repeated with the same `Idempotency-Key` header is only done once, except for issuing a token. A refusal is `{"error": …}`, often with a `code`.
+
+## How a zone is shared
+The first half of the parts, rounded down, is one group, and the rest are another. A cut is a line right across the ground, between two columns or two rows, and the first group takes the side with the lower coordinates. It's allowed if each side is one connected patch, with a square for each of its group's parts.
+
+A group's load is its side's unfinished squares and open litter, in minutes, plus its crews' minutes outside the zone, divided by its number of parts. Hazards inside the zone don't count. The cut whose larger load is smallest is taken. A tie goes to one between columns, and then to the lowest. Each side is then cut in the same way.
+
+**A share can be refused although the zone could be divided.** If some ground has no allowed cut, the reply is 409 `cannot_cut`, and other choices for the earlier cuts aren't tried. Try fewer parts or another order, or draw the zones with `POST /redraws`.
 
 ## What's proved, and what isn't
 **Proved,** for the functions that make each decision:

@@ -18,6 +18,7 @@ import ./inspections
 import ./progress
 import ./redraws
 import ./reports
+import ./shares
 import ./site
 import ./zones
 
@@ -41,6 +42,7 @@ fn add_routes(edit router: http.Router<Text>) {
   site.add_routes(edit router)
   zones.add_routes(edit router)
   redraws.add_routes(edit router)
+  shares.add_routes(edit router)
   reports.add_routes(edit router)
   hazards.add_routes(edit router)
   finishing.add_routes(edit router)

@@ -7,7 +7,6 @@ import server/http { Created }
 import server/verbs { Verbs }
 import ./access { Manager }
 import ./coverage
-import ./dispatch
 import ./division { Flaw, Outline }
 import ./grid { Area }
 import ./inputs { Name }
@@ -53,10 +52,7 @@ fn redraw(_: Manager, edit tx: Tx, wanted: Redraw) -> Created<Redrawn> {
     NewZone { name: wanted.zones[i].name, crew_id, patch: patches[i] }
   })
 
-  ids = zones.add(edit tx, turn, new_zones)
-  tx.execute("delete from {turn.zones()} where id = any({wanted.replaces})")
-  dispatch.review_zones(edit tx, turn, ids)
-
+  ids = zones.replace(edit tx, turn, wanted.replaces, new_zones)
   saved = zones.load_several(edit tx, ids)
   lapsed = standing_for(old_zones.values()).difference(standing_for(saved))
   Created(Redrawn { zones: saved, lapsed_inspections: lapsed.keys().sorted() })

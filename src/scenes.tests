@@ -115,3 +115,12 @@ pub fn crew_of(report: Int) -> Int? {
 }
 
 pub fn assign_hazards(client: TestClient) -> Reply { client.post("/hazards/assign", "") }
+
+pub fn share_json(crew_ids: [Int], preview: Bool = false) -> Text {
+  parts = crew_ids.map(id => json.object().put("name", "For {id}").put("crew_id", id).finish())
+  `{"parts":[` + parts.join(",") + if preview { `],"preview":true}` } else { "]}" }
+}
+
+pub fn share_zone(zone: Int, crew_ids: [Int], preview: Bool = false) -> Reply {
+  manager().post("/zones/{zone}/share", share_json(crew_ids, preview))
+}

@@ -6,6 +6,7 @@ import server/db { Tx }
 import ./access
 import ./grid { Square }
 import ./plots { Plot }
+import ./reports
 
 const minutes_per_square = 5
 
@@ -41,16 +42,21 @@ data CrewZone is Row { id: Int, crew_id: Int }
 data Total is Row { id: Int, total: Int }
 
 // Returns each crew's minutes: its zones' unfinished squares, and the open reports that it has.
-pub fn of_crews(edit tx: Tx, crew_ids: [Int]) -> Map<Int, Int> {
-  zones =
-    tx.all<CrewZone>("select id, crew_id from {access.zones()} where crew_id = any({crew_ids})")
+pub fn of_crews(edit tx: Tx, crew_ids: [Int], except_zone: Int? = none) -> Map<Int, Int> {
+  zones = tx.all<CrewZone>("""
+    select id, crew_id from {access.zones()}
+    where crew_id = any({crew_ids}) and id is distinct from {except_zone}
+    """)
   zone_crews = Map.of(zones, zone => (zone.id, zone.crew_id))
   unfinished = tx.all<Total>("""
     select zone_id as id, count(*) as total from {access.squares()}
     where finished_by is null and zone_id = any({zone_crews.keys()}) group by zone_id
     """)
+
+  var counted = reports.with_zones()
+  if except_zone is some(id) { counted = counted.where("zone_id <> {id}") }
   held = tx.all<Total>("""
-    select crew_id as id, sum(minutes) as total from {access.reports()}
+    select crew_id as id, sum(minutes) as total from {counted} as report
     where status = 'open' and crew_id = any({crew_ids}) group by crew_id
     """)
 

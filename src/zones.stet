@@ -62,6 +62,14 @@ pub fn add(edit tx: Tx, turn: Turn, new: [NewZone]) -> List<Int> {
   ids
 }
 
+// Like `add`, for zones that cover the ground of the old ones. It hands their reports over too.
+pub fn replace(edit tx: Tx, turn: Turn, old_ids: [Int], new: [NewZone]) -> List<Int> {
+  ids = add(edit tx, turn, new)
+  tx.execute("delete from {turn.zones()} where id = any({old_ids})")
+  dispatch.review_zones(edit tx, turn, ids)
+  ids
+}
+
 pub fn plots_in(edit tx: Tx, zone_ids: [Int]) -> List<Plot> {
   tx.all<Plot>("select * from {access.squares()} where zone_id = any({zone_ids}) order by y, x")
 }
