@@ -1,7 +1,7 @@
 # Notes
 
 ## Open questions about the spec
-None.
+- **Does a preview use up its `Idempotency-Key`?** Here it doesn't, since it saves nothing. A repeated preview is worked out afresh, and the real share may follow under the same key. The other reading is to repeat the first preview, and refuse that share with 409.
 
 ## Rules that must always hold
 1. Every square belongs to exactly one zone.

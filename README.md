@@ -54,7 +54,7 @@ Litter goes to its zone's crew. A hazard goes to the first of these that's train
 
 Zones, crews and the progress show `minutes_left`, in which an unfinished square counts 5. A zone's are its unfinished squares and open reports. A crew's are its zones' unfinished squares, and the open reports that it has anywhere.
 
-Reports, inspections, crews and accounts come in pages: pass a reply's `next` as `?after=`. A write that's repeated with the same `Idempotency-Key` header is only done once, except for issuing a token. A refusal is `{"error": …}`, often with a `code`.
+Reports, inspections, crews and accounts come in pages: pass a reply's `next` as `?after=`. A write that's repeated with the same `Idempotency-Key` header is only done once, except for issuing a token. A preview doesn't use up its key. A refusal is `{"error": …}`, often with a `code`.
 
 ## How a zone is shared
 The first half of the parts, rounded down, is one group, and the rest are another. A cut is a line right across the ground, between two columns or two rows, and the first group takes the side with the lower coordinates. It's allowed if each side is one connected patch, with a square for each of its group's parts.

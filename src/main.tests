@@ -3,8 +3,8 @@ import server/access_test { Customer }
 import server/request_search
 import server/scenarios
 import ./scenes {
-  add_person, finish_area, give_zone, hire_crew, lay_out, log, manager, pass, pick, server_keys,
-  split_columns, train, with_server,
+  add_person, assign_hazards, finish_area, give_zone, hire_crew, lay_out, log, manager, pass, pick,
+  server_keys, share_zone, split_columns, train, with_server,
 }
 
 with scenarios, Keys, keys.KeyChecks = server_keys()
@@ -16,19 +16,23 @@ fn with_site(scene: fn()) {
   })
 }
 
-// Each call splits a column off the site for a new crew, and goes through a morning's work there.
+// Each call splits two columns off the site for new crews, and goes through a morning's work there.
 fn set_up_people(name: Str) -> Customer {
-  crew = hire_crew(name, [:gas])
+  (crew, untrained) = (hire_crew(name, [:gas]), hire_crew("{name} helpers"))
   (inspector, owner) =
     (add_person("{name} inspector", "inspector"), add_person("{name} owner", "landowner"))
   x = manager().get("/zones").int_at("items.size") - 1
-  (zone, _) = split_columns(manager().get("/site").int_at("zone_ids.0.7"), x, 1, 1)
+  (pair, _) = split_columns(manager().get("/site").int_at("zone_ids.0.7"), x, 2, 1)
+  _ = share_zone(pair, [crew.id, untrained.id], preview: true)
+  zone = share_zone(pair, [crew.id, untrained.id]).int_at("parts.0.zone_id")
   give_zone(zone, crew)
   _ = train(crew, [:gas, :sharps])
   _ = finish_area(crew, x, 0, 1, 1)
   _ = pass(zone)
   _ = crew.lead.post("/reports/{log(crew.lead, x, 0).int_at("id")}/clear", "")
   _ = pick(log(crew.lead, x, 0, :gas).int_at("id"), crew.id)
+  _ = log(crew.lead, x + 1, 0, :gas, 30)
+  _ = assign_hazards(manager())
 
   for_managers =
     "POST PUT DELETE /* except /reports /reports/:id/clear /squares/finish /zones/:id/inspections"

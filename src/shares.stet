@@ -79,7 +79,10 @@ fn share(_: Manager, edit tx: Tx, id: Int, wanted: Share) -> Outcome {
 
   minutes_left = Map.of(plots, plot => (plot.square(), work.minutes_left(plot)))
   var parts = new_zones.map(zone => describe(zone, minutes_left))
-  if wanted.preview { return :previewed(Shared { parts }) }
+  if wanted.preview {
+    tx.rollback()  // Or it would use up its idempotency key, and a repeat could be out of date.
+    return :previewed(Shared { parts })
+  }
 
   for i, new_id in zones.replace(edit tx, turn, [id], new_zones) {
     parts[i].zone_id = Id<Zones>(new_id)

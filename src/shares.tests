@@ -1,8 +1,9 @@
 import keys
+import tasks
 import server/scenarios { Reply }
 import ./scenes {
   area_json, crew_minutes, crew_of, finish_area, give_zone, hire_crew, join, log, manager, pass,
-  red_site, refusal, server_keys, share_json, share_zone, site_map, split_columns, train,
+  pick, red_site, refusal, server_keys, share_json, share_zone, site_map, split_columns, train,
   with_server,
 }
 
@@ -128,8 +129,8 @@ test "a hazard that a crew has only counts if it's outside the zone" {
     (zone, other) = split_columns(whole, 0, 6, 1)
     give_zone(other, green)
     _ = train(blue, [:gas])
-    _ = scenes.pick(log(red.lead, 0, 0, :gas, 600).int_at("id"), blue.id)
-    _ = scenes.pick(log(red.lead, 6, 0, :gas, 10).int_at("id"), blue.id)
+    _ = pick(log(red.lead, 0, 0, :gas, 600).int_at("id"), blue.id)
+    _ = pick(log(red.lead, 6, 0, :gas, 10).int_at("id"), blue.id)
     expect parts_in(share_zone(zone, [red.id, blue.id]))
       == [("0,0,4,1", 4, 620), ("4,0,2,1", 2, 10)]
     expect crew_minutes() == [20, 620, 5]
@@ -159,5 +160,52 @@ test "a share takes a manager, a zone, and 2 to 20 crews that differ, previewed 
 
     expect parts_in(share_zone(zone, all[..20], preview))
       == List.filled_by(20, x => ("{x},0,1,1", 1, 5))
+  })
+}
+
+test "a preview doesn't use up its key, but a share does" {
+  with_server(() => {
+    (zone, red, _, _) = red_site(4, 1)
+    (client, path) = (manager().with_header("idempotency-key", "k"), "/zones/{zone}/share")
+    (preview, real) = (share_json([1, 2], preview: true), share_json([1, 2]))
+    expect client.post(path, preview).int_at("parts.0.squares") == 2
+    _ = log(red.lead, 0, 0)
+    expect client.post(path, preview).int_at("parts.0.squares") == 1
+
+    (first, repeat) = (client.post(path, real), client.post(path, real))
+    expect first.status() == 201 and repeat.status() == 201 and repeat.body == first.body
+    expect site_map() == "[[2,3,3,3]]"
+    expect refusal(client.post(path, preview)) == "409 key_reused"
+
+    // As with a redraw, a repeat doesn't show zones that are gone.
+    _ = join([2, 3])
+    expect client.post(path, real).status() == 409
+  })
+}
+
+test "whatever fails, a share is made whole and once" {
+  set_time_limit(3m)
+  with_server(() => {
+    _ = red_site(2, 1)
+    client = manager().with_header("idempotency-key", "k")
+    _ = simulate(() => client.post("/zones/1/share", share_json([1, 2])))
+
+    reply = client.post("/zones/1/share", share_json([1, 2]))
+    expect site_map() == "[[{reply.int_at("parts.0.zone_id")},{reply.int_at("parts.1.zone_id")}]]"
+    expect crew_minutes() == [5, 5, 0]
+  })
+}
+
+test "of two shares of one zone at once, one is made, and litter logged meanwhile follows it" {
+  with_server(() => {
+    (zone, red, blue, green) = red_site(2, 1)
+    statuses = simulate(only: [], () => tasks.map_index(3, i => match i {
+      0 => share_zone(zone, [red.id, blue.id]).status()
+      1 => share_zone(zone, [red.id, green.id]).status()
+      else => log(red.lead, 1, 0).status()
+    }))
+
+    expect statuses == [201, 404, 201] or statuses == [404, 201, 201]
+    expect crew_minutes() == if statuses[0] == 201 { [5, 15, 0] } else { [5, 0, 15] }
   })
 }
