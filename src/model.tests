@@ -5,9 +5,10 @@ import keys
 import random { Rng }
 import server/scenarios { Reply, TestClient }
 import ./handover { Hazard }
+import ./plain_share { Place }
 import ./scenes {
   Crew, add_person, area_json, assign_hazards, crew_minutes, finish_area, hire_crew, join, lay_out,
-  log, manager, pass, pick, refusal, server_keys, train, with_server,
+  log, manager, pass, pick, refusal, server_keys, share_zone, train, with_server,
 }
 
 with scenarios, Keys, keys.KeyChecks = server_keys()
@@ -136,6 +137,7 @@ fn expect_gone(zone: Int) {
     manager().put("{path}/crew", `{"crew_id":null}`),
     manager().post("{path}/inspections", `{"passed":false}`),
     pass(zone),
+    share_zone(zone, [1, 2]),
   ]
   for reply in replies {
     expect reply.status() == 404 and reply.text_at("code") == "no_such_zone"
@@ -177,6 +179,52 @@ fn Model.redraw(edit self, edit rng: Rng) {
   for i, zone in added { @compare_zone(reply, "zones.{i}", zone) }
   lapsed = stood.filter(id => not @standing(added).has(id))
   expect reply.json_at("lapsed_inspections") == json.encode(lapsed)
+}
+
+// What a reply should say about one part, apart from its id.
+fn Model.compare_part(self, reply: Reply, path: Str, crew: Int, part: [Place]) {
+  cells = part.map(at => @cells[at.y * width + at.x])
+  columns = [0, 1, 2].filter(x => part.any(at => at.x == x))
+  rows = [0, 1].filter(y => part.any(at => at.y == y))
+  expect reply.json_at("{path}.bounds") == area_json(columns[0], rows[0], columns.size, rows.size)
+  expect reply.int_at("{path}.crew_id") == crew and reply.int_at("{path}.squares") == part.size
+  expect reply.int_at("{path}.minutes_left") == minutes_of(cells, @items_on(cells))
+}
+
+// Previews a share among two or three crews, and usually goes on to make it.
+fn Model.share(edit self, edit rng: Rng, zone: Int) {
+  var crews: List<Int> = [1, 2, 3]
+  rng.shuffle(edit crews)
+  crews.truncate(2 + rng.below(2))
+
+  ground = @cells_of(zone).map(cell => {
+    litter = @items_on([cell]).filter(item => item.hazard is none)
+    Place { x: cell.x, y: cell.y, minutes: minutes_of([cell], litter) }
+  })
+
+  outside = @cells.filter(cell => cell.zone != zone)
+  parts = plain_share.parts_of(ground, crews.map(crew => @crew_minutes(crew, outside))) else {
+    for preview in [true, false] {
+      expect refusal(share_zone(zone, crews, preview)) == "409 cannot_cut"
+    }
+
+    return
+  }
+
+  preview = share_zone(zone, crews, preview: true)
+  for i, part in parts { @compare_part(preview, "parts.{i}", crews[i], part) }
+  if rng.below(3) == 0 { return }
+
+  reply = share_zone(zone, crews)
+  for i, part in parts {
+    @compare_part(reply, "parts.{i}", crews[i], part)
+    id = reply.int_at("parts.{i}.zone_id")
+    @zone_crews[id] = crews[i]
+    for at in part { @cells[at.y * width + at.x].zone = id }
+  }
+
+  @zone_crews.retain((id, _) => id != zone)
+  expect_gone(zone)
 }
 
 fn Model.finish(edit self, crew: Crew, at: Int) {
@@ -287,7 +335,7 @@ fn Model.step(edit self, edit rng: Rng) {
   (crew, at) = (one_of(edit rng, @crews), rng.below(@cells.size))
   (cell, hazard) = (@cells[at], one_of(edit rng, [Hazard.gas, :sharps]))
   minutes = one_of(edit rng, [some(1), 5, 12, 600, none])
-  match rng.below(27) {
+  match rng.below(30) {
     0..=4 => @redraw(edit rng)
     5..=7 => @give(cell.zone, crew.id)
     8 => @give(cell.zone, none)
@@ -307,6 +355,7 @@ fn Model.step(edit self, edit rng: Rng) {
     20 => @send_back(cell.zone, cell)
     21 => @send_back(cell.zone, none)
     22 | 23 => @assign()
+    24..=26 => @share(edit rng, cell.zone)
 
     // By chance alone, few zones would get as far as approval.
     else => if @crews.find_where(each => some(each.id) == @zone_crews[cell.zone]) is some(i) {

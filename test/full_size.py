@@ -22,6 +22,15 @@ def redraw(what, old, new):
     return timed(what, "POST", "/redraws", body)["zones"]
 
 
+def share(what, zone, crews, preview=False):
+    body = {"parts": [{"name": "Part", "crew_id": crew} for crew in crews], "preview": preview}
+    parts = timed(what, "POST", f"/zones/{zone['id']}/share", body)["parts"]
+    assert [part["crew_id"] for part in parts] == crews
+    for count in ["squares", "minutes_left"]:
+        assert sum(part[count] for part in parts) == zone[count]
+    return parts
+
+
 def morning():
     (red, red_lead), (blue, _) = hire("Red", ["gas"]), hire("Blue", [])
     site = timed("lay out", "POST", "/site", {"name": "Meadow", "width": SIDE, "height": SIDE})
@@ -85,5 +94,38 @@ def morning():
     assert redraw("a winding zone", [whole], drawn)[0]["squares"] == SIDE**2 // 2 + SIDE // 2
 
 
+def sharing():
+    def redraw_all(what, new):
+        return redraw(what, call("GET", "/zones")["items"], new)[0]
+
+    crews = [hire(f"Crew {i}", [])[0] for i in range(20)]
+    snake = call("GET", "/zones")["items"][0]
+    share("share the winding zone", snake, crews)
+
+    # Nearly every cut across a spiral leaves it in pieces, so each has to be ruled out.
+    ground, x, y = {(0, 0)}, 0, 0
+    for turn, length in enumerate([SIDE - 1] + [n for n in range(SIDE - 1, 1, -2) for _ in "xy"]):
+        dx, dy = [(1, 0), (0, 1), (-1, 0), (0, -1)][turn % 4]
+        for _ in range(length):
+            x, y = x + dx, y + dy
+            ground.add((x, y))
+    drawn = [{"name": "Spiral", "areas": [{"x": x, "y": y} for x, y in ground]}, {"name": "Between"}]
+    share("share a spiral", redraw_all("a spiral zone", drawn), crews[:2])
+
+    whole = redraw_all("join them again", [{"name": "Meadow"}])
+    previewed = share("preview a share of it all", whole, crews, preview=True)
+    parts = share("share it all", whole, crews)
+    assert [part | {"zone_id": None} for part in parts] == previewed
+
+    for crew in range(20):
+        hire(f"Gas {crew}", ["gas"])
+    outcome = timed("assign hazards", "POST", "/hazards/assign")
+    assert (len(outcome["assigned"]), outcome["waiting"]) == (REPORTS // 2, [])
+    minutes = [crew["minutes_left"] for crew in timed("crews", "GET", "/crews")["items"]]
+    assert sum(minutes) == whole["minutes_left"]
+    assert max(minutes[-20:]) - min(minutes[-20:]) <= 10
+
+
 with serving(2):
     morning()
+    sharing()

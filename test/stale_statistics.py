@@ -91,6 +91,13 @@ def morning(analyzed):
     measured("POST", f"/reports/{report}/dismiss")
     measured("POST", f"/zones/{zone}/inspections", {"passed": False, "redo": [{"x": x, "y": 0} for x in range(SIDE)]})
 
+    parts = [{"name": "Part", "crew_id": crew} for crew in [blue, red]]
+    for _ in range(2):
+        zone = measured("POST", f"/zones/{zone}/share", {"parts": parts})["parts"][0]["zone_id"]
+    for training in [[], ["gas"]]:
+        measured("PUT", f"/crews/{red}/training", {"training": training})
+    assert measured("POST", "/hazards/assign")["assigned"]
+
 
 morning(["zone", "square", "report"])
 morning(["report"])
