@@ -22,6 +22,9 @@ pub fn Cut.second_side(self, ground: [Spot]) -> List<Spot> {
 
 // Returns each crew's part, or none if some ground is left that has no allowed cut.
 pub fn share(ground: [Spot], crews: [Int]) -> List<Patch>? {
+  require not crews.is_empty()
+  decreases crews.size
+
   if crews.size == 1 {
     return [grid.patch_around(ground[0].square, Set.of(ground.map(spot => spot.square)))]
   }

@@ -263,7 +263,7 @@ fn as_patch(zone: Int, share: Set<Square>) -> Patch {
       prove every whole: Patch {
         if every other: Square { whole.squares.has(other) == share.has(other) } { false }
       } by {
-        grid.patch_is_on_one_side(whole, share, patch.squares)
+        grid.patch_is_on_one_side(whole, share.keys(), patch.squares)
       }
 
       fail Flaw.in_pieces(zone, square)

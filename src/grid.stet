@@ -38,7 +38,7 @@ pub type Patch { pub readonly squares: List<Square> }
 
 // If no step on the ground leads out of `reached`, a patch on that ground is all in it or all
 // outside.
-pub proof fn patch_is_on_one_side(patch: Patch, ground: Set<Square>, reached: [Square]) {
+pub proof fn patch_is_on_one_side(patch: Patch, ground: [Square], reached: [Square]) {
   require every square in patch.squares { ground.has(square) }
   require every inside in reached {
     every next: Square {
@@ -55,12 +55,48 @@ pub proof fn patch_is_on_one_side(patch: Patch, ground: Set<Square>, reached: [S
   }
 }
 
+// Whether the squares make one connected patch, in whatever order they're listed.
+pub spec fn is_patch(squares: [Square]) -> Bool {
+  any patch: Patch { has_same_squares(patch, squares) }
+}
+
+pub spec fn has_same_squares(patch: Patch, squares: [Square]) -> Bool {
+  every square: Square { patch.squares.has(square) == squares.has(square) }
+}
+
+// A walk that can go no further has reached all of the squares just if they're one patch.
+pub proof fn walk_decides(walk: List<Square>, squares: [Square]) {
+  require 0 < walk.size <= Size.max_items() and is_connected(walk)
+  require every square in walk { squares.has(square) }
+  require every inside in walk {
+    every next: Square {
+      if squares.has(next) and touch(inside, next) { walk.has(next) }
+    }
+  }
+
+  claim is_patch(squares) == every square in squares { walk.has(square) }
+
+  prove if every square in squares { walk.has(square) } {
+    has_same_squares(Patch { squares: walk }, squares)
+  }
+
+  prove every patch: Patch {
+    if has_same_squares(patch, squares) {
+      every square in squares { walk.has(square) }
+    }
+  } by {
+    patch_is_on_one_side(patch, squares, walk)
+    prove patch.squares.has(walk[0])
+  }
+}
+
 // Returns all that can be walked to from `start`, without stepping off `ground`.
 pub fn patch_around(start: Square, ground: Set<Square>) -> Patch {
   require ground.has(start)
 
-  claim result.squares.has(start)
+  claim result.squares.has(start) and result.squares[0] == start
   claim every square in result.squares { ground.has(square) }
+  claim result.squares.all_distinct(square => square)
   claim every inside in result.squares {
     every next: Square {
       if ground.has(next) and touch(inside, next) { result.squares.has(next) }
@@ -70,6 +106,7 @@ pub fn patch_around(start: Square, ground: Set<Square>) -> Patch {
   var squares: List<Square> = [start], seen = Set.of([start]), done = 0
   while done < squares.size {
     decreases ground.size - done
+    invariant squares.size > 0 and squares[0] == start
     invariant squares.all_distinct(square => square)
     invariant every square in squares { ground.has(square) }
     invariant 0 <= done <= squares.size and squares.has(start) and is_connected(squares)
