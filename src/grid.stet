@@ -133,6 +133,16 @@ pub fn patch_around(start: Square, ground: Set<Square>) -> Patch {
   Patch { squares }
 }
 
+pub fn patch_of(squares: [Square]) -> Patch {
+  require not squares.is_empty()
+
+  claim if is_patch(squares) { has_same_squares(result, squares) }
+
+  patch = patch_around(squares[0], Set.of(squares))
+  proof walk_decides(patch.squares, squares)
+  patch
+}
+
 // A rectangle of squares, whose top left one is at x and y.
 pub data Area { x: Coordinate, y: Coordinate, width: Side = 1, height: Side = 1 }
   where x + width <= max_side and y + height <= max_side, "goes past the edge of the site"
@@ -176,17 +186,19 @@ pub fn Area.condition<Table: sql.Named>(self) -> sql.Where<Table> {
 pub fn bounds(squares: [Square]) -> Area {
   require not squares.is_empty()
 
+  claim every square in squares { result.covers(square) }
+
+  // Each of its four sides has a square.
+  claim squares.any(square => square.x == result.x) and squares.any(square => square.y == result.y)
+  claim squares.any(square => square.x == result.x + result.width - 1)
+  claim squares.any(square => square.y == result.y + result.height - 1)
+
   (xs, ys) = (squares.map(square => square.x), squares.map(square => square.y))
   ((x, width), (y, height)) = (extent(xs), extent(ys))
   Area { x, y, width, height }
 }
 
 fn extent(coordinates: [Coordinate]) -> (Coordinate, Side) {
-  var low = coordinates[0], high = coordinates[0]
-  for coordinate in coordinates {
-    low = min(low, coordinate)
-    high = max(high, coordinate)
-  }
-
+  (some(low), some(high)) = (coordinates.min(), coordinates.max()) else panic("there's a square")
   (low, high - low + 1)
 }

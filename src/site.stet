@@ -38,7 +38,7 @@ fn lay_out_site(_: Manager, edit tx: Tx, new: NewSite) -> Created<Zone> {
 
   tx.insert(turn.site(), new)
   squares = Area { x: 0, y: 0, width: new.width, height: new.height }.squares()
-  patch = grid.patch_around(squares[0], Set.of(squares))
+  patch = grid.patch_of(squares)
   ids = zones.add(edit tx, turn, [NewZone { name: new.name, crew_id: none, patch }])
   Created(zones.load(edit tx, ids[0]))
 }
