@@ -116,8 +116,6 @@ pub fn share(ground: [Spot], crews: [Int]) -> List<Patch>? {
   second_parts = try share(strips.strip(ground, cut.between.second_edge, max_side - cut.at), second)
 
   proof sides_divide_ground(cut, ground)
-  prove (first_parts + second_parts)[..first.size] == first_parts
-  prove (first_parts + second_parts)[first.size..] == second_parts
   first_parts + second_parts
 }
 

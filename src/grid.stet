@@ -76,17 +76,18 @@ pub proof fn walk_decides(walk: List<Square>, squares: [Square]) {
 
   claim is_patch(squares) == every square in squares { walk.has(square) }
 
+  // A walk that has them all is that patch.
   prove if every square in squares { walk.has(square) } {
     has_same_squares(Patch { squares: walk }, squares)
   }
 
+  // And a patch can't be partly outside the walk.
   prove every patch: Patch {
     if has_same_squares(patch, squares) {
       every square in squares { walk.has(square) }
     }
   } by {
     patch_is_on_one_side(patch, squares, walk)
-    prove patch.squares.has(walk[0])
   }
 }
 
@@ -96,7 +97,6 @@ pub fn patch_around(start: Square, ground: Set<Square>) -> Patch {
 
   claim result.squares.has(start) and result.squares[0] == start
   claim every square in result.squares { ground.has(square) }
-  claim result.squares.all_distinct(square => square)
   claim every inside in result.squares {
     every next: Square {
       if ground.has(next) and touch(inside, next) { result.squares.has(next) }

@@ -91,10 +91,6 @@ pub proof fn squares_of_both(whole: [Spot], one: [Spot], other: [Spot]) {
   claim every square: Square {
     squares_of(whole).has(square) == (squares_of(one).has(square) or squares_of(other).has(square))
   }
-
-  prove every spot in whole { one.has(spot) or other.has(spot) }
-  prove every spot in one { whole.has(spot) }
-  prove every spot in other { whole.has(spot) }
 }
 
 // Ground that gains a square at a time. A square is stranded until there's a walk to it from the
@@ -161,6 +157,5 @@ proof fn growth_decides(growth: Growth, squares: [Square]) {
     prove every patch: Patch { not squares.has(patch.squares[0]) }
   } else {
     grid.walk_decides(growth.reached.keys(), squares)
-    prove if not growth.stranded.is_empty() { squares.has(growth.stranded.key_at(0)) }
   }
 }
