@@ -1,6 +1,6 @@
 # Cleanup zones
 
-An HTTP service, on Postgres, for cleaning up a festival site. The manager splits and joins zones on a grid, while crew leads log litter, hazards and finished squares. After each redraw, the service moves the reports, gives each zone the crew that covered most of it, and works out which inspections still stand. The landowner sees what's cleared and who has the rest. NOTES.md has the open questions and the finer rules.
+An HTTP service, on Postgres, for cleaning up a festival site. The manager splits and joins zones on a grid, while crew leads log litter, hazards and finished squares. After each redraw, the service moves the reports, gives each zone the crew that covered most of it, and works out which inspections still stand. It can also share a zone evenly among crews, and hand out the hazards that are waiting. The landowner sees what's cleared and who has the rest. NOTES.md has the open questions and the finer rules.
 
 ## Running it
 `stet release` builds it into out/. It needs Postgres 14 or later, and makes its own tables.
@@ -21,7 +21,13 @@ Lay out a site, give it to a crew, log a hazard, split off the dirty corner, and
       {"name": "Camping"}]}'
     api /progress
 
-Add the crew's lead, and get their token:
+See how the camping field would be shared with a second crew:
+
+    api /crews --json '{"name": "Blue", "training": ["sharps"]}'
+    api /zones/3/share --json '{"preview": true, "parts": [
+      {"name": "Camping A", "crew_id": 1}, {"name": "Camping B", "crew_id": 2}]}'
+
+Add the first crew's lead, and get their token:
 
     api /accounts --json '{"name": "Ann", "role": "lead", "crew_id": 1}'
     api /accounts/2/token -X POST
@@ -54,7 +60,7 @@ Litter goes to its zone's crew. A hazard goes to the first of these that's train
 
 Zones, crews and the progress show `minutes_left`, in which an unfinished square counts 5. A zone's are its unfinished squares and open reports. A crew's are its zones' unfinished squares, and the open reports that it has anywhere.
 
-Reports, inspections, crews and accounts come in pages: pass a reply's `next` as `?after=`. A write that's repeated with the same `Idempotency-Key` header is only done once, except for issuing a token. A preview doesn't use up its key. A refusal is `{"error": …}`, often with a `code`.
+Reports, inspections, crews and accounts come in pages: pass a reply's `next` as `?after=`. A write that's repeated with the same `Idempotency-Key` header is only done once, except for issuing a token. A preview doesn't use up its key. A reply of over 1 MiB isn't kept, so its repeat gets 409. A refusal is `{"error": …}`, often with a `code`.
 
 ## How a zone is shared
 The first half of the parts, rounded down, is one group, and the rest are another. A cut is a line right across the ground, between two columns or two rows, and the first group takes the side with the lower coordinates. It's allowed if each side is one connected patch, with a square for each of its group's parts.
@@ -69,7 +75,9 @@ A group's load is its side's unfinished squares and open litter, in minutes, plu
 - A drawing is accepted if it covers the ground once and each of its zones is a patch. One that's refused really has the flaw that's named. Dividing the ground always ends, and never panics.
 - A zone is approved if and only if all its squares are, and is never shown as done while one is unfinished. An inspection that passed only stands for a zone that's approved all over.
 - The crew that's chosen for a hazard is trained for it. A hand-picked crew comes first, then the zone's, then the one that has it, and it only waits if none of those is trained.
-- A redrawn zone's crew covered some of it, and no crew covered more. A tie goes to the crew that finished more, and then to the older one. The zone only has no crew if none of it had one.
+- A redrawn zone's crew covered some of it, and no crew covered more. A tie goes to the crew that finished more, and then to the older one. The zone only has no crew if none of it had one. In a share the manager names the crews instead.
+- A share has one connected part for each crew. Each square of the zone is in exactly one, and no other square is in any. Each cut is allowed, and no allowed cut beats it, ties included. It's only refused as `cannot_cut` if those cuts lead to ground with no allowed cut. A part's bounds are the smallest area that holds it.
+- Assigning gives each waiting hazard to the trained crew with the fewest minutes, counting those just given, and a tie to the older crew. It only leaves one waiting if no crew is trained for it.
 
 These proofs stop at those functions' arguments and results. One more covers every route that changes the site, its zones, squares, reports or inspections, or the crews and their training: it takes its turn before it reads any of them. That the turn keeps other changes out is only tested.
 
@@ -84,6 +92,6 @@ These checks don't stop another program from adding a zone outside the site, or 
 
 The server won't start on an older database with a zone that's empty or in pieces, a report with the wrong crew or an approval by a failed inspection. Its log names the rule.
 
-**Only tested:** reading a request, loading the facts for each decision, and writing the reply. So it's only tested that a redrawn zone is saved with the crew that was chosen, that a hazard stays with the crew that had it unless a pick is undone, that a redraw closes no report, that an inspection marks the right squares, and that `GET /progress`, `lapsed_inspections` and `stands_for` are right. The server is compared with a plain model on all of those, over random mornings. Roles, retries, pages, requests that race and reads during a redraw have scenes of their own.
+**Only tested:** reading a request, loading the facts for each decision, and writing the reply. So it's only tested that a redrawn zone is saved with the crew that was chosen, that a hazard stays with the crew that had it unless a pick is undone, that a redraw closes no report, that an inspection marks the right squares, and that `GET /progress`, `lapsed_inspections` and `stands_for` are right. The same goes for counting minutes, including those that a share or an assignment goes by. It's also only tested that each part is saved with its named crew, that a preview changes nothing and matches the share, and that assigning moves no hazard that has a crew. The server is compared with a plain model on all of those, over random mornings. Roles, retries, pages, requests that race and reads during a redraw have scenes of their own.
 
-test/full_size.py runs a 200 by 200 site through two copies of the server. There a redraw of the whole site takes up to about three seconds, and other writes wait for it. If more than a dozen are waiting, most reads wait too. test/stale_statistics.py, which needs psql, limits how many rows a request reads on that site when Postgres's statistics are out of date.
+test/full_size.py runs a 200 by 200 site through two copies of the server. There a redraw of the whole site takes up to about three seconds, and a share about as long. Other writes wait for either, or for a preview. If more than a dozen are waiting, most reads wait too. test/stale_statistics.py, which needs psql, limits how many rows a request reads on that site when Postgres's statistics are out of date.
