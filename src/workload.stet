@@ -41,8 +41,8 @@ pub fn Workload.minutes_without_hazards(self, plot: Plot) -> Int {
 data CrewZone is Row { id: Int, crew_id: Int }
 data Total is Row { id: Int, total: Int }
 
-// Returns each crew's minutes: its zones' unfinished squares, and the open reports that it has. What
-// lies in `except_zone` is left out.
+// Returns each crew's minutes: its zones' unfinished squares, and the open reports that it has.
+// What lies in `except_zone` is left out.
 pub fn of_crews(edit tx: Tx, crew_ids: [Int], except_zone: Int? = none) -> Map<Int, Int> {
   zones = tx.all<CrewZone>("""
     select id, crew_id from {access.zones()}
