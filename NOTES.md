@@ -1,7 +1,7 @@
 # Notes
 
 ## Open questions about the spec
-- **Does a preview use up its `Idempotency-Key`?** Here it doesn't, since it saves nothing. A repeated preview is worked out afresh, and the real share may follow under the same key. The other reading is to repeat the first preview, and refuse that share with 409.
+- **What should a handover do with a hazard that the new crew isn't trained for?** The ticket gives that crew every open report, but rule 4 forbids this one, and it can't stay with the leaving crew. Here the handover goes ahead without it. The hazard loses any hand pick, and goes to its zone's crew if that's trained, or else waits. It isn't in `report_ids`. The other choice is to refuse the whole handover, which would leave all the work with people who have gone home.
 
 ## Rules that must always hold
 1. Every square belongs to exactly one zone.
@@ -17,6 +17,8 @@
 11. A share gives each named crew exactly one connected part. Together they cover the old zone exactly, and no allowed cut beats one that was taken. It's a redraw, so the rules above hold for it too.
 12. A preview or a refusal changes nothing. If nothing else has changed, the share matches its preview.
 13. Assigning hazards moves none that has a crew, gives none to an untrained crew, and leaves none waiting that some crew is trained for.
+14. After a handover, the leaving crew has no zone and no open report.
+15. A handover closes no report, and changes no border, finished square or approval.
 
 ## Other rules
 - A database holds one site. It's a rectangle of up to 200 by 200 squares, and can't be resized. That limit lets any request take in the whole site.
@@ -31,6 +33,9 @@
 - Finishing a square again changes nothing, so the first crew keeps the credit.
 - A failed inspection makes the squares that it names unfinished and unapproved, and leaves the others as they were. It stands for any zone that has one of them, until that square is inspected again.
 - A crew that loses a training loses those hazards at once, even hand-picked ones.
+- A hand pick passes to the new crew in a handover, along with its hazard. A handover makes no other report a pick.
+- A repeated handover gets its first reply, even if those zones have since been redrawn.
+- A preview doesn't use up its `Idempotency-Key`. A repeated preview is worked out afresh, and the real share may follow under the same key.
 - A waiting hazard only goes to another zone's crew if a manager picks that crew, or assigns the waiting hazards.
 - When a hand pick is undone, the hazard goes to its zone's crew if that's trained, and otherwise waits. It doesn't go back to the crew that had it before.
 - Everyone who's signed in may read everything except the accounts, including the notes on reports and inspections.
