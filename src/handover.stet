@@ -48,6 +48,41 @@ pub fn hand_over(hazard: Hazard?, holder: Holder, zone_crew: Int?, training: Tra
   if can_keep { holder } else { Holder {} }
 }
 
+// Returns who should have a report once `successor` has taken over from the crew that has it.
+// `zone_crew` is the one that has its zone afterward.
+pub fn take_over(
+  hazard: Hazard?,
+  holder: Holder,
+  successor: Int,
+  zone_crew: Int?,
+  training: Training,
+) -> Holder {
+  // No report stays with people who have left, and no hazard goes to an untrained crew.
+  claim if holder.crew_id is some(leaving) and successor != leaving and zone_crew != some(leaving) {
+    result.crew_id != some(leaving)
+  }
+
+  claim if hazard is some(kind) and result.crew_id is some(crew) { training.has((crew, kind)) }
+
+  // A trained successor gets the hazard and any pick. Without a pick, a trained zone's crew still
+  // comes first. The hazard only waits if neither is trained.
+  claim if hazard is some(kind) {
+    if holder.is_hand_picked and training.has((successor, kind)) {
+      result == Holder { crew_id: successor, is_hand_picked: true }
+    } else if zone_crew is some(crew) and training.has((crew, kind)) {
+      result == Holder { crew_id: crew }
+    } else if training.has((successor, kind)) {
+      result == Holder { crew_id: successor }
+    } else {
+      result == Holder {}
+    }
+  }
+
+  claim if hazard is none { result == Holder { crew_id: zone_crew } }
+
+  hand_over(hazard, Holder { ..holder, crew_id: successor }, zone_crew, training)
+}
+
 fn is_trained(crew_id: Int?, hazard: Hazard, training: Training) -> Bool {
   crew_id is some(crew) and training.has((crew, hazard))
 }
