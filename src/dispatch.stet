@@ -21,14 +21,31 @@ fn open_reports() -> sql.Rows<OpenReport> {
 }
 
 pub fn review_zones(edit tx: Tx, turn: Turn, zone_ids: [Int]) {
-  review(edit tx, turn, open_reports().where("zone_id = any({zone_ids})"))
+  _ = review(edit tx, turn, open_reports().where("zone_id = any({zone_ids})"))
 }
 
 pub fn review_hazards(edit tx: Tx, turn: Turn) {
-  review(edit tx, turn, open_reports().where("hazard is not null"))
+  _ = review(edit tx, turn, open_reports().where("hazard is not null"))
 }
 
-fn review(edit tx: Tx, turn: Turn, rows: sql.Rows<OpenReport>) {
+// Takes every open report from a crew that has given up its zones. Returns those that `successor`
+// got, which leaves out the hazards that it isn't trained for.
+pub fn pass_reports(edit tx: Tx, turn: Turn, leaving: Int, successor: Int) -> List<Int> {
+  var passed = List<Int>()
+  for holder, ids in review(edit tx, turn, open_reports().where("crew_id = {leaving}"), successor) {
+    if holder.crew_id == some(successor) { passed.extend(ids) }
+  }
+
+  passed
+}
+
+// A `successor` takes over from whoever has these reports. Returns those that moved, by new holder.
+fn review(
+  edit tx: Tx,
+  turn: Turn,
+  rows: sql.Rows<OpenReport>,
+  successor: Int? = none,
+) -> Map<Holder, List<Int>> {
   training = load_training(edit tx)
   open = tx.all<OpenReport>("select * from {rows} as open_report")
   their_zones = zones.find_several(edit tx, Set.of(open.map(report => report.zone_id)).keys())
@@ -36,11 +53,18 @@ fn review(edit tx: Tx, turn: Turn, rows: sql.Rows<OpenReport>) {
 
   var moves = Map<Holder, List<Int>>()
   for report in open {
-    next = handover.hand_over(report.hazard, report.holder, zone_crews[report.zone_id], training)
+    zone_crew = zone_crews[report.zone_id]
+    next = if successor is some(crew) {
+      handover.take_over(report.hazard, report.holder, crew, zone_crew, training)
+    } else {
+      handover.hand_over(report.hazard, report.holder, zone_crew, training)
+    }
+
     if next != report.holder { moves.get_or_insert(next, []).push(report.id) }
   }
 
   for holder, ids in moves { save_holder(edit tx, turn, ids, holder) }
+  moves
 }
 
 pub fn save_holder(edit tx: Tx, turn: Turn, report_ids: [Int], holder: Holder) {

@@ -19,6 +19,7 @@ import ./progress
 import ./redraws
 import ./reports
 import ./shares
+import ./shifts
 import ./site
 import ./zones
 
@@ -39,6 +40,7 @@ claim before access.take_turn(_) inside db.change {
 fn add_routes(edit router: http.Router<Text>) {
   accounts.add_routes(edit router)
   crews.add_routes(edit router)
+  shifts.add_routes(edit router)
   site.add_routes(edit router)
   zones.add_routes(edit router)
   redraws.add_routes(edit router)

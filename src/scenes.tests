@@ -116,6 +116,11 @@ pub fn crew_of(report: Int) -> Int? {
 
 pub fn assign_hazards(client: TestClient) -> Reply { client.post("/hazards/assign", "") }
 
+pub fn end_shift(leaving: Crew, successor: Crew) -> Reply {
+  body = json.object().put("crew_id", successor.id).finish()
+  manager().post("/crews/{leaving.id}/handover", body)
+}
+
 pub fn share_json(crew_ids: [Int], preview: Bool = false) -> Text {
   parts = crew_ids.map(id => json.object().put("name", "For {id}").put("crew_id", id).finish())
   `{"parts":[` + parts.join(",") + if preview { `],"preview":true}` } else { "]}" }

@@ -1,0 +1,33 @@
+// The route that hands all of a crew's work to another at the end of its shift.
+import error
+import json { Json }
+import server/db { Tx }
+import server/http
+import server/verbs { Verbs }
+import ./access { Manager }
+import ./crews
+import ./dispatch
+
+pub fn add_routes(edit router: http.Router<Text>) {
+  router.change("POST /crews/:id/handover", hand_over_work)
+}
+
+data Successor is Json { crew_id: Int }
+
+// What passed from the one crew to the other.
+data Passed is Json { zone_ids: List<Int>, report_ids: List<Int> }
+
+fn hand_over_work(_: Manager, edit tx: Tx, id: Int, successor: Successor) -> Passed {
+  turn = access.take_turn(edit tx)
+  _ = error.found(tx.one<Int>("select id from {access.crews()} where id = {id}"))
+  error.check(successor.crew_id != id, "A crew can't take over from itself.")
+  crews.check_exists(edit tx, successor.crew_id)
+
+  // The zones go first, since who gets a report depends on its zone's crew.
+  zone_ids = tx.execute_all<Int>(
+    "update {turn.zones()} set crew_id = {successor.crew_id} where crew_id = {id} returning id"
+  )
+  report_ids = dispatch.pass_reports(edit tx, turn, id, successor.crew_id)
+  dispatch.review_zones(edit tx, turn, zone_ids)
+  Passed { zone_ids: zone_ids.sorted(), report_ids: report_ids.sorted() }
+}

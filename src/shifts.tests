@@ -1,0 +1,172 @@
+import json
+import keys
+import server/scenarios { Reply }
+import ./scenes {
+  Crew, add_person, area_json, crew_minutes, crew_of, end_shift, finish_area, give_zone, hire_crew,
+  join, lay_out, log, manager, pass, pick, refusal, server_keys, train, with_server,
+}
+
+with scenarios, Keys, keys.KeyChecks = server_keys()
+
+const west = 2
+const middle = 3
+const east = 4
+
+// Lays out three zones of two columns each, and returns Red, Blue and Green. Red has West and East,
+// and Green has Middle. Red and Blue are trained for gas.
+fn three_zones() -> (Crew, Crew, Crew) {
+  _ = lay_out(6, 2)
+  drawn = [("West", 0), ("Middle", 2), ("East", 4)].map(((name, x)) => {
+    `{"name":` + json.quote(name) + `,"areas":[` + area_json(x, 0, 2, 2) + "]}"
+  })
+
+  _ = manager().post("/redraws", `{"replaces":[1],"zones":[` + drawn.join(",") + "]}")
+  (red, blue, green) = (hire_crew("Red", [:gas]), hire_crew("Blue", [:gas]), hire_crew("Green"))
+  for zone in [east, west] { give_zone(zone, red) }
+  give_zone(middle, green)
+  (red, blue, green)
+}
+
+// The zones and the reports that passed.
+fn passed(reply: Reply) -> (List<Int>, List<Int>) {
+  expect reply.status() == 200
+  ids = ["zone_ids", "report_ids"].map(field => json.decode<List<Int>>(reply.json_at(field)))
+  (ids[0], ids[1])
+}
+
+fn zone_crews() -> List<Int> {
+  zones = manager().get("/zones")
+  List.filled_by(zones.int_at("items.size"), i => zones.int_at("items.{i}.crew_id"))
+}
+
+test "the new crew gets the leaving crew's zones and reports" {
+  with_server(() => {
+    (red, blue, _) = three_zones()
+    _ = log(red.lead, 0, 0, minutes: 30)
+    _ = log(red.lead, 5, 1, :gas, 20)
+    _ = log(red.lead, 2, 0, minutes: 10)
+    expect passed(end_shift(red, blue)) == ([west, east], [1, 2])
+    expect crew_minutes() == [0, 90, 30]
+
+    progress = manager().get("/progress")
+    expect progress.int_at("minutes_left") == 120
+    for path in ["zones.0.crew", "zones.2.crew", "zones.2.hazards.0.crew"] {
+      expect progress.text_at(path) == "Blue"
+    }
+
+    expect red.lead.post("/reports/1/clear", "").status() == 403
+    expect blue.lead.post("/reports/1/clear", "").status() == 200
+  })
+}
+
+test "reports in another crew's zone pass too, and only a pick stays a pick" {
+  with_server(() => {
+    (red, blue, green) = three_zones()
+    give_zone(middle, red)
+    for x in [2, 3] { _ = log(red.lead, x, 0, :gas) }
+    _ = pick(1, red.id)
+    give_zone(middle, green)
+    expect crew_of(1) == red.id and crew_of(2) == red.id
+
+    expect passed(end_shift(red, blue)) == ([west, east], [1, 2])
+    expect crew_minutes() == [0, 60, 20] and zone_crews() == [blue.id, green.id, blue.id]
+    _ = train(green, [:gas])
+    expect crew_of(1) == blue.id and crew_of(2) == green.id
+  })
+}
+
+test "work that's done keeps its approval, and the leaving crew keeps the credit" {
+  with_server(() => {
+    (red, blue, _) = three_zones()
+    _ = finish_area(red, 0, 0, 2, 2)
+    inspection = pass(west).int_at("id")
+    _ = log(red.lead, 4, 0)
+    _ = red.lead.post("/reports/1/clear", "")
+    expect passed(end_shift(red, blue)) == ([west, east], [])
+
+    zone = manager().get("/zones/{west}")
+    expect zone.text_at("name") == "West" and zone.int_at("crew_id") == blue.id
+    expect zone.text_at("state") == "approved" and zone.json_at("inspections") == "[{inspection}]"
+    squares = manager().get("/zones/{west}/squares")
+    for i in 0..4 { expect squares.int_at("items.{i}.finished_by") == red.id }
+    expect manager().get("/reports/1").int_at("cleared_by") == red.id
+    expect crew_minutes() == [0, 20, 20]
+  })
+}
+
+test "a hazard that nobody had goes to its zone's new crew, and isn't listed" {
+  with_server(() => {
+    (red, blue, _) = three_zones()
+    _ = train(blue, [:gas, :sharps])
+    expect log(red.lead, 0, 0, :sharps).json_at("crew_id") == "null"
+    expect passed(end_shift(red, blue)) == ([west, east], [])
+    expect crew_of(1) == blue.id and crew_minutes() == [0, 50, 20]
+  })
+}
+
+test "a third crew only keeps a hazard in those zones if it was picked, and neither is listed" {
+  with_server(() => {
+    (red, blue, green) = three_zones()
+    for crew in [blue, green] { _ = train(crew, [:sharps]) }
+    for x in [2, 3] { _ = log(red.lead, x, 0, :sharps) }
+    _ = pick(1, green.id)
+    give_zone(middle, red)
+    expect passed(end_shift(red, blue)) == ([west, middle, east], [])
+    expect crew_of(1) == green.id and crew_of(2) == blue.id
+  })
+}
+
+test "a hazard that the new crew isn't trained for goes to its zone's crew, or waits" {
+  with_server(() => {
+    (red, blue, green) = three_zones()
+    give_zone(middle, blue)
+    for x in [0, 1, 2] { _ = log(red.lead, x, 0, :gas) }
+    for id in [2, 3] { _ = pick(id, red.id) }
+    litter = log(red.lead, 0, 0).int_at("id")
+
+    expect passed(end_shift(red, green)) == ([west, east], [litter])
+    expect [1, 2, 3].map(id => crew_of(id)) == [none, none, some(blue.id)]
+    expect crew_minutes() == [0, 30, 50]
+    expect manager().get("/progress").int_at("hazards_without_crew") == 2
+
+    // Nobody picked Blue, so the hazard follows its zone.
+    give_zone(middle, red)
+    expect crew_of(3) == red.id
+  })
+}
+
+test "there may be nothing to hand over, and a repeat gets the first reply" {
+  with_server(() => {
+    (red, blue, green) = three_zones()
+    expect end_shift(blue, red).body == `{"zone_ids":[],"report_ids":[]}`
+
+    client = manager().with_header("idempotency-key", "k")
+    (path, body) = ("/crews/{red.id}/handover", json.object().put("crew_id", blue.id).finish())
+    expect passed(client.post(path, body)) == ([west, east], [])
+    give_zone(west, red)
+    expect passed(client.post(path, body)) == ([west, east], [])
+    expect zone_crews() == [red.id, green.id, blue.id]
+
+    _ = join([middle, east])
+    expect passed(client.post(path, body)) == ([west, east], [])
+  })
+}
+
+test "a handover takes a manager and two crews, and one that's refused changes nothing" {
+  with_server(() => {
+    (red, _, green) = three_zones()
+    _ = log(red.lead, 0, 0, :gas)
+    (path, to_blue) = ("/crews/{red.id}/handover", `{"crew_id":2}`)
+    expect manager().post("/crews/99/handover", to_blue).status() == 404
+    expect refusal(manager().post(path, `{"crew_id":99}`)) == "400 no_such_crew"
+    for body in [`{"crew_id":1}`, `{"crew_id":null}`, `{}`] {
+      expect manager().post(path, body).status() == 400
+    }
+
+    for client in [red.lead, add_person("Ida", "inspector"), add_person("Olga", "landowner")] {
+      expect client.post(path, to_blue).status() == 403
+    }
+
+    expect zone_crews() == [red.id, green.id, red.id] and crew_of(1) == red.id
+  })
+}
