@@ -1,9 +1,10 @@
 import json
 import keys
+import tasks
 import server/scenarios { Reply }
 import ./scenes {
   Crew, add_person, area_json, crew_minutes, crew_of, end_shift, finish_area, give_zone, hire_crew,
-  join, lay_out, log, manager, pass, pick, refusal, server_keys, train, with_server,
+  join, lay_out, log, manager, pass, pick, red_site, refusal, server_keys, train, with_server,
 }
 
 with scenarios, Keys, keys.KeyChecks = server_keys()
@@ -168,5 +169,50 @@ test "a handover takes a manager and two crews, and one that's refused changes n
     }
 
     expect zone_crews() == [red.id, green.id, red.id] and crew_of(1) == red.id
+  })
+}
+
+test "whatever fails, a handover is made whole and once" {
+  set_time_limit(3m)
+  with_server(() => {
+    (zone, red, _, _) = red_site(1, 1)
+    _ = log(red.lead, 0, 0)
+    client = manager().with_header("idempotency-key", "k")
+    _ = simulate(() => client.post("/crews/1/handover", `{"crew_id":2}`))
+    minutes = crew_minutes()
+    expect minutes == [15, 0, 0] or minutes == [0, 15, 0]
+
+    expect passed(client.post("/crews/1/handover", `{"crew_id":2}`)) == ([zone], [1])
+    expect crew_minutes() == [0, 15, 0]
+  })
+}
+
+test "of two handovers at once, one gets it all, including a hazard that's logged meanwhile" {
+  with_server(() => {
+    (zone, red, blue, green) = red_site(1, 1)
+    for crew in [red, blue, green] { _ = train(crew, [:gas]) }
+    replies = simulate(only: [], () => tasks.map_index(3, i => match i {
+      0 => end_shift(red, blue)
+      1 => end_shift(red, green)
+      else => log(red.lead, 0, 0, :gas)
+    }))
+
+    first = if passed(replies[0]).0.is_empty() { 1 } else { 0 }
+    expect passed(replies[first]).0 == [zone] and passed(replies[1 - first]) == ([], [])
+    expect crew_minutes() == if first == 0 { [0, 15, 0] } else { [0, 0, 15] }
+  })
+}
+
+test "if two crews hand over to each other at once, one ends up with all the work" {
+  with_server(() => {
+    (_, red, blue, _) = red_site(1, 1)
+    for crew in [red, blue] { _ = train(crew, [:gas]) }
+    _ = pick(log(red.lead, 0, 0, :gas).int_at("id"), blue.id)
+    replies = simulate(only: [], () => tasks.map_index(2, i => {
+      if i == 0 { end_shift(red, blue) } else { end_shift(blue, red) }
+    }))
+
+    expect replies.all(reply => reply.status() == 200)
+    expect crew_minutes().sorted() == [0, 0, 15]
   })
 }
