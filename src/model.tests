@@ -7,8 +7,8 @@ import server/scenarios { Reply, TestClient }
 import ./handover { Hazard }
 import ./plain_share { Place }
 import ./scenes {
-  Crew, add_person, area_json, assign_hazards, crew_minutes, finish_area, hire_crew, join, lay_out,
-  log, manager, pass, pick, refusal, server_keys, share_zone, train, with_server,
+  Crew, add_person, area_json, assign_hazards, crew_minutes, end_shift, finish_area, hire_crew,
+  join, lay_out, log, manager, pass, pick, refusal, server_keys, share_zone, train, with_server,
 }
 
 with scenarios, Keys, keys.KeyChecks = server_keys()
@@ -44,6 +44,7 @@ data Model {
   verdicts: Map<Int, Bool> = Map(),  // Whether each inspection passed
   open: List<Item> = [],
   closed: Map<Int, Int?> = Map(),  // The crew that cleared each report, or none if it was dismissed
+  declined: List<Int> = [],  // Hazards that this step's handover couldn't give to the new crew
 }
 
 fn one_of<T: Copy>(edit rng: Rng, choices: [T]) -> T { copy choices[rng.below(choices.size)] }
@@ -313,6 +314,34 @@ fn Model.assign(edit self) {
   expect reply.json_at("waiting") == json.encode(waiting)
 }
 
+// A hazard that the new crew isn't trained for is left for `hand_out`, as if nobody had it.
+fn Model.end_shift(edit self, leaving: Crew, successor: Crew) {
+  reply = end_shift(leaving, successor)
+  if leaving.id == successor.id {
+    expect reply.status() == 400
+    return
+  }
+
+  zones = @zone_crews.keys().filter(zone => @zone_crews[zone] == some(leaving.id))
+  for zone in zones { @zone_crews[zone] = successor.id }
+
+  var passed = List<Int>()
+  for i, item in copy @open {
+    if item.crew != some(leaving.id) { continue }
+    if item.hazard is some(hazard) and not @is_trained(successor.id, hazard) {
+      @open[i] = Item { ..item, crew: none, is_picked: false }
+      @declined.push(item.id)
+    } else {
+      @open[i].crew = successor.id
+      passed.push(item.id)
+    }
+  }
+
+  expect reply.json_at("zone_ids") == json.encode(zones)
+  expect reply.json_at("report_ids") == json.encode(passed)
+  expect manager().get("/reports?crew_id={leaving.id}").int_at("items.size") == 0
+}
+
 // The crew tries to clear every open report.
 fn Model.clear(edit self, crew: Crew) {
   for item in @open {
@@ -335,7 +364,8 @@ fn Model.step(edit self, edit rng: Rng) {
   (crew, at) = (one_of(edit rng, @crews), rng.below(@cells.size))
   (cell, hazard) = (@cells[at], one_of(edit rng, [Hazard.gas, :sharps]))
   minutes = one_of(edit rng, [some(1), 5, 12, 600, none])
-  match rng.below(30) {
+  @declined.clear()
+  match rng.below(33) {
     0..=4 => @redraw(edit rng)
     5..=7 => @give(cell.zone, crew.id)
     8 => @give(cell.zone, none)
@@ -356,6 +386,7 @@ fn Model.step(edit self, edit rng: Rng) {
     21 => @send_back(cell.zone, none)
     22 | 23 => @assign()
     24..=26 => @share(edit rng, cell.zone)
+    27..=29 => @end_shift(crew, one_of(edit rng, @crews))
 
     // By chance alone, few zones would get as far as approval.
     else => if @crews.find_where(each => some(each.id) == @zone_crews[cell.zone]) is some(i) {
@@ -479,10 +510,12 @@ fn Model.compare_reports(self) {
 }
 
 // This asks the server, and not the model's own rule. No request takes an open hazard from a crew
-// that's trained for it and leaves it with nobody, unless that crew only had it by a pick.
+// that's trained for it and leaves it with nobody, unless that crew only had it by a pick, or
+// handed its work to a crew without the training.
 fn Model.expect_none_dropped(self, open_before: [Item]) {
   for item in open_before {
     hazard = item.hazard else continue
+    if @declined.has(item.id) { continue }
     if @is_trained(item.crew, hazard) and not item.is_picked and not @closed.has(item.id) {
       expect manager().get("/reports/{item.id}").json_at("crew_id") != "null"
     }
@@ -502,7 +535,7 @@ test "the server agrees with a plain model of the morning" (seed: u64) {
       zone_crews: Map.of_pairs([(zone, none)]),
     }
 
-    for _ in 0..80 {
+    for _ in 0..88 {
       open_before = model.open
       model.step(edit rng)
       model.expect_none_dropped(open_before)
