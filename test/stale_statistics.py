@@ -97,6 +97,8 @@ def morning(analyzed):
     for training in [[], ["gas"]]:
         measured("PUT", f"/crews/{red}/training", {"training": training})
     assert measured("POST", "/hazards/assign")["assigned"]
+    for leaving, successor in [(blue, red), (red, blue)]:
+        assert measured("POST", f"/crews/{leaving}/handover", {"crew_id": successor})["report_ids"]
 
 
 morning(["zone", "square", "report"])
