@@ -1,6 +1,6 @@
 # Cleanup zones
 
-An HTTP service, on Postgres, for cleaning up a festival site. The manager splits and joins zones on a grid, while crew leads log litter, hazards and finished squares. After each redraw, the service moves the reports, gives each zone the crew that covered most of it, and works out which inspections still stand. It can also share a zone evenly among crews, and hand out the hazards that are waiting. The landowner sees what's cleared and who has the rest. NOTES.md has the open questions and the finer rules.
+An HTTP service, on Postgres, for cleaning up a festival site. The manager splits and joins zones on a grid, while crew leads log litter, hazards and finished squares. After each redraw, the service moves the reports, gives each zone the crew that covered most of it, and works out which inspections still stand. It can also share a zone evenly among crews, hand out the hazards that are waiting, and pass a crew's work to another when its shift ends. The landowner sees what's cleared and who has the rest. NOTES.md has the open questions and the finer rules.
 
 ## Running it
 `stet release` builds it into out/. It needs Postgres 14 or later, and makes its own tables.
@@ -42,6 +42,7 @@ The roles are `manager`, `inspector`, `lead` and `landowner`. Squares are counte
 | `POST /zones/:id/share` | manager | Cuts the zone into 2 to 20 `parts`, each `{name, crew_id}`, for different crews. Replies with the `parts`, each `{zone_id, name, crew_id, bounds, squares, minutes_left}`. With `"preview": true` it saves nothing, and the ids are null |
 | `PUT /zones/:id/crew` | manager | Gives the zone to `{crew_id}`, which may be null |
 | `POST /crews`, `PUT /crews/:id/training` | manager | Adds `{name, training}`, or replaces its `{training}`, a list of hazards |
+| `POST /crews/:id/handover` | manager | Passes the crew's zones and open reports to another, `{crew_id}`. Replies with the `zone_ids` and `report_ids` that passed, in rising order |
 | `POST /reports` | all but the landowner | Logs `{x, y, kind, hazard, note, minutes}`. It takes 1 to 600 minutes to deal with, or 10 if that's left out. The kind is `litter` or `hazard`. A hazard is `sharps`, `biological`, `chemical`, `gas`, `electrical`, `structural` or `unidentified` |
 | `PUT /reports/:id/crew` | manager | Hand-picks a trained `{crew_id}` for a hazard. Null takes it back from the crew that was picked, and does nothing if none was |
 | `POST /hazards/assign` | manager | Gives each waiting hazard, oldest first, to the trained crew with the fewest minutes left, counting those just given. A tie goes to the older crew. It isn't a hand pick. Replies with `assigned`, each `{report_id, crew_id}`, and the ids that are still `waiting` |
@@ -62,6 +63,18 @@ Zones, crews and the progress show `minutes_left`, in which an unfinished square
 
 Reports, inspections, crews and accounts come in pages: pass a reply's `next` as `?after=`. A write that's repeated with the same `Idempotency-Key` header is only done once, except for issuing a token. A preview doesn't use up its key. A reply of over 1 MiB isn't kept, so its repeat gets 409. A refusal is `{"error": …}`, often with a `code`.
 
+## When a crew goes home
+Hand its work over, and then clear its training:
+
+    api /crews/1/handover --json '{"crew_id": 2}'
+    api /crews/1/training -X PUT --json '{"training": []}'
+
+The new crew gets its zones, finished or not, and its open reports anywhere on the site. Hand picks stay hand picks. Other reports in those zones are treated as in any change of a zone's crew. The leaving crew keeps the credit for what it finished and cleared.
+
+**Until its training is cleared, `POST /hazards/assign` can give it hazards again,** and is likely to, since it has no minutes left. With no zones and no training, it only gets work if you give it a zone. Clear the training second, or the crew loses its hazards before they can pass. Note what `GET /crews` shows first, so that you can put it back for the next shift.
+
+**A hazard that the new crew isn't trained for doesn't pass to it,** and isn't in `report_ids`. It goes to its zone's crew if that's trained, and otherwise waits. `GET /progress` counts those that wait in `hazards_without_crew`, and you can assign them once the training is cleared.
+
 ## How a zone is shared
 The first half of the parts, rounded down, is one group, and the rest are another. A cut is a line right across the ground, between two columns or two rows, and the first group takes the side with the lower coordinates. It's allowed if each side is one connected patch, with a square for each of its group's parts.
 
@@ -75,6 +88,7 @@ A group's load is its side's unfinished squares and open litter, in minutes, plu
 - A drawing is accepted if it covers the ground once and each of its zones is a patch. One that's refused really has the flaw that's named. Dividing the ground always ends, and never panics.
 - A zone is approved if and only if all its squares are, and is never shown as done while one is unfinished. An inspection that passed only stands for a zone that's approved all over.
 - The crew that's chosen for a hazard is trained for it. A hand-picked crew comes first, then the zone's, then the one that has it, and it only waits if none of those is trained.
+- In a handover, a report doesn't stay with the leaving crew, given that its zone is no longer that crew's. A hazard goes to the first of these that's trained: the new crew if it was hand-picked, the zone's crew, and the new crew. It's a hand pick in just the first case, and only waits if neither crew is trained. Litter goes to the zone's crew.
 - A redrawn zone's crew covered some of it, and no crew covered more. A tie goes to the crew that finished more, and then to the older one. The zone only has no crew if none of it had one. In a share the manager names the crews instead.
 - A share has one connected part for each crew. Each square of the zone is in exactly one, and no other square is in any. Each cut is allowed, and no allowed cut beats it, ties included. It's only refused as `cannot_cut` if those cuts lead to ground with no allowed cut. A part's bounds are the smallest area that holds it.
 - Assigning gives each waiting hazard to the trained crew with the fewest minutes, counting those just given, and a tie to the older crew. It only leaves one waiting if no crew is trained for it.
@@ -92,6 +106,6 @@ These checks don't stop another program from adding a zone outside the site, or 
 
 The server won't start on an older database with a zone that's empty or in pieces, a report with the wrong crew or an approval by a failed inspection. Its log names the rule.
 
-**Only tested:** reading a request, loading the facts for each decision, and writing the reply. So it's only tested that a redrawn zone is saved with the crew that was chosen, that a hazard stays with the crew that had it unless a pick is undone, that a redraw closes no report, that an inspection marks the right squares, and that `GET /progress`, `lapsed_inspections` and `stands_for` are right. The same goes for counting minutes, including those that a share or an assignment goes by. It's also only tested that each part is saved with its named crew, that a preview changes nothing and matches the share, and that assigning moves no hazard that has a crew. The server is compared with a plain model on all of those, over random mornings. Roles, retries, pages, requests that race and reads during a redraw have scenes of their own.
+**Only tested:** reading a request, loading the facts for each decision, and writing the reply. So it's only tested that a redrawn zone is saved with the crew that was chosen, that a hazard stays with the crew that had it unless a pick is undone or that crew hands over, that a redraw closes no report, that an inspection marks the right squares, and that `GET /progress`, `lapsed_inspections` and `stands_for` are right. The same goes for counting minutes, including those that a share or an assignment goes by. It's also only tested that each part is saved with its named crew, that a preview changes nothing and matches the share, and that assigning moves no hazard that has a crew. Of a handover, it's only tested that it finds all of the leaving crew's zones and open reports, lists those that passed, closes no report, and changes no border, finished square or approval, or anything at all if it's refused. The server is compared with a plain model on all of those, over random mornings. Roles, retries, pages, requests that race and reads during a redraw have scenes of their own.
 
-test/full_size.py runs a 200 by 200 site through two copies of the server. There a redraw of the whole site takes up to about three seconds, and a share about as long. Other writes wait for either, or for a preview. If more than a dozen are waiting, most reads wait too. test/stale_statistics.py, which needs psql, limits how many rows a request reads on that site when Postgres's statistics are out of date.
+test/full_size.py runs a 200 by 200 site through two copies of the server. There a redraw of the whole site takes up to about three seconds, and a share about as long. A handover of 40,000 zones takes under half a second, or up to four seconds with 40,000 open reports. Other writes wait for any of those, or for a preview. If more than a dozen are waiting, most reads wait too. test/stale_statistics.py, which needs psql, limits how many rows a request reads on that site when Postgres's statistics are out of date.

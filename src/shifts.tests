@@ -3,8 +3,9 @@ import keys
 import tasks
 import server/scenarios { Reply }
 import ./scenes {
-  Crew, add_person, area_json, crew_minutes, crew_of, end_shift, finish_area, give_zone, hire_crew,
-  join, lay_out, log, manager, pass, pick, red_site, refusal, server_keys, train, with_server,
+  Crew, add_person, area_json, assign_hazards, crew_minutes, crew_of, end_shift, finish_area,
+  give_zone, hire_crew, join, lay_out, log, manager, pass, pick, red_site, refusal, server_keys,
+  train, with_server,
 }
 
 with scenarios, Keys, keys.KeyChecks = server_keys()
@@ -133,6 +134,18 @@ test "a hazard that the new crew isn't trained for goes to its zone's crew, or w
     // Nobody picked Blue, so the hazard follows its zone.
     give_zone(middle, red)
     expect crew_of(3) == red.id
+  })
+}
+
+test "a crew that has left can be assigned hazards, until its training is cleared" {
+  with_server(() => {
+    (red, blue, _) = three_zones()
+    _ = end_shift(red, blue)
+    gas = log(red.lead, 2, 0, :gas).int_at("id")
+    expect assign_hazards(manager()).status() == 200 and crew_of(gas) == red.id
+
+    expect train(red, []).status() == 200 and crew_of(gas) is none
+    expect assign_hazards(manager()).status() == 200 and crew_of(gas) == blue.id
   })
 }
 
