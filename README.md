@@ -83,29 +83,39 @@ A group's load is its side's unfinished squares and open litter, in minutes, plu
 **A share can be refused although the zone could be divided.** If some ground has no allowed cut, the reply is 409 `cannot_cut`, and other choices for the earlier cuts aren't tried. Try fewer parts or another order, or draw the zones with `POST /redraws`.
 
 ## What's proved, and what isn't
-**Proved,** for the functions that make each decision:
-- A redraw that's accepted puts each square of the old zones in exactly one new zone, the one that it was drawn in, and takes in no other square. Each new zone is one connected patch.
-- A drawing is accepted if it covers the ground once and each of its zones is a patch. One that's refused really has the flaw that's named. Dividing the ground always ends, and never panics.
-- A zone is approved if and only if all its squares are, and is never shown as done while one is unfinished. An inspection that passed only stands for a zone that's approved all over.
-- The crew that's chosen for a hazard is trained for it. A hand-picked crew comes first, then the zone's, then the one that has it, and it only waits if none of those is trained.
-- In a handover, a report doesn't stay with the leaving crew, given that its zone is no longer that crew's. A hazard goes to the first of these that's trained: the new crew if it was hand-picked, the zone's crew, and the new crew. It's a hand pick in just the first case, and only waits if neither crew is trained. Litter goes to the zone's crew.
-- A redrawn zone's crew covered some of it, and no crew covered more. A tie goes to the crew that finished more, and then to the older one. The zone only has no crew if none of it had one. In a share the manager names the crews instead.
-- A share has one connected part for each crew. Each square of the zone is in exactly one, and no other square is in any. Each cut is allowed, and no allowed cut beats it, ties included. It's only refused as `cannot_cut` if those cuts lead to ground with no allowed cut. A part's bounds are the smallest area that holds it.
-- Assigning gives each waiting hazard to the trained crew with the fewest minutes, counting those just given, and a tie to the older crew. It only leaves one waiting if no crew is trained for it.
+**Proved,** for the functions that make each decision. Loading the facts that they go by, and saving what they decide, are only tested.
+- **Redraws.** Each square of the old zones ends up in exactly one new zone, the one that it was drawn in, and no other square does. Each new zone is one connected patch.
+- **Refused redraws.** A drawing is accepted if it covers the old zones exactly once and each of its zones is one patch. One that's refused really has the flaw that's named. Checking a drawing always ends, and never crashes.
+- **A redrawn zone's crew.** It's the crew whose old zones had the most of its squares. A tie goes to the crew that finished more of them, and then to the older one. The zone only has no crew if none of its squares had one. In a share the manager names the crews instead.
+- **Approval.** A zone is approved if and only if all its squares are. It's never shown as finished or approved while a square is unfinished. The inspection that approved a square only stands for its zone if the whole zone is approved.
+- **Who has a report.** Litter goes to its zone's crew. A hazard goes to the first of these that's trained for it: a hand-picked crew, the zone's crew, and the crew that already has it. If none is, it waits.
+- **The leaving crew's reports in a handover.** They go by that same rule, as if the new crew already had them. A hand pick stays a pick if the new crew is trained for the hazard, and no other report becomes one.
+- **Shares.** Each crew gets one connected part, and the parts cover the zone exactly once. A part's bounds are the smallest area that holds it. Each cut is the best allowed one, as "How a zone is shared" defines that. The cuts are chosen one at a time, so the whole share may not be the most even one possible. `cannot_cut` only comes if those cuts lead to ground with no allowed cut.
+- **Assigning.** Each waiting hazard goes to the trained crew with the fewest minutes, counting those just given. A tie goes to the older crew. A hazard is only left waiting if no crew is trained for it.
 
-These proofs stop at those functions' arguments and results. One more covers every route that changes the site, its zones, squares, reports or inspections, or the crews and their training: it takes its turn before it reads any of them. That the turn keeps other changes out is only tested.
+Changes to the site, its zones, squares, reports, inspections, crews or training take turns, one at a time. It's proved that each waits for its turn before it reads any of those. That the turn keeps other changes out is only tested.
 
-**Checked by the database at every commit,** whichever route or program writes. These aren't proved, so a route that broke one would fail and save nothing:
+**Checked by the database at every commit,** whichever route writes. These aren't proved, so a route that broke one would fail and save nothing:
 - The site is laid out with all its squares. Each has one zone that exists, and each zone is one connected patch with at least one square.
 - A zone only gains or loses squares by being replaced. A commit that redraws can't change any square's approval or finished work, or the name or crew of a zone that stays.
-- An approved square is finished, and its inspection passed. A finished square has no open report.
-- An open hazard's crew has the training. Open litter is with its zone's crew, and so is a hazard that isn't hand-picked, if that crew is trained. If another program's write races the server's, that last rule needs it to be at read committed, which is Postgres's default.
+- An approved square is finished, and its inspection passed. A square that isn't approved keeps no inspection that passed. A finished square has no open report.
+- An open hazard's crew has the training. Open litter is with its zone's crew, and so is a hazard that isn't hand-picked, if that crew is trained.
 - No square, report or inspection is deleted, no report is moved, and no inspection is changed.
 
-These checks don't stop another program from adding a zone outside the site, or from redrawing and then changing squares if it runs `set constraints all immediate` in between.
+Another program's writes are checked too, but with gaps. It can add a zone outside the site. It can redraw and then change squares, if it runs `set constraints all immediate` in between. And if it races the server, it can leave a report with the wrong crew, unless it's at read committed, which is Postgres's default.
 
 The server won't start on an older database with a zone that's empty or in pieces, a report with the wrong crew or an approval by a failed inspection. Its log names the rule.
 
-**Only tested:** reading a request, loading the facts for each decision, and writing the reply. So it's only tested that a redrawn zone is saved with the crew that was chosen, that a hazard stays with the crew that had it unless a pick is undone or that crew hands over, that a redraw closes no report, that an inspection marks the right squares, and that `GET /progress`, `lapsed_inspections` and `stands_for` are right. The same goes for counting minutes, including those that a share or an assignment goes by. It's also only tested that each part is saved with its named crew, that a preview changes nothing and matches the share, and that assigning moves no hazard that has a crew. Of a handover, it's only tested that it finds all of the leaving crew's zones and open reports, lists those that passed, closes no report, and changes no border, finished square or approval, or anything at all if it's refused. The server is compared with a plain model on all of those, over random mornings. Roles, retries, pages, requests that race and reads during a redraw have scenes of their own.
+**Only tested:**
+- Requests are read rightly, and replies are right, including `GET /progress`, `lapsed_inspections` and `stands_for`.
+- Minutes are counted rightly, including those that a share or an assignment goes by.
+- A redraw closes no report, and saves each zone with the crew that was chosen. A share saves each part with its named crew.
+- A preview changes nothing, and matches the share.
+- An inspection marks the right squares.
+- A hazard isn't taken from a trained crew and left waiting, unless a pick is undone or that crew hands over.
+- Assigning takes the oldest hazard first, and moves none that has a crew.
+- A handover leaves the crew with no zone and no open report, and lists those that passed. It closes no report, and changes no border, finished square or approval. If it's refused, it changes nothing.
+
+The tests compare the server with a plain model on those, over random mornings. Roles, retries, pages, requests that race and reads during a redraw have tests of their own.
 
 test/full_size.py runs a 200 by 200 site through two copies of the server. There a redraw of the whole site takes up to about three seconds, and a share about as long. A handover of 40,000 zones takes under half a second, or up to four seconds with 40,000 open reports. Other writes wait for any of those, or for a preview. If more than a dozen are waiting, most reads wait too. test/stale_statistics.py, which needs psql, limits how many rows a request reads on that site when Postgres's statistics are out of date.
