@@ -105,6 +105,25 @@ pub fn red_site(width: Int, height: Int) -> (Int, Crew, Crew, Crew) {
   (zone, red, hire_crew("Blue"), hire_crew("Green"))
 }
 
+pub const west = 2
+pub const middle = 3
+pub const east = 4
+
+// Lays out three zones of two columns each, and returns Red, Blue and Green. Red has West and East,
+// and Green has Middle. Red and Blue are trained for gas.
+pub fn three_zones() -> (Crew, Crew, Crew) {
+  _ = lay_out(6, 2)
+  drawn = [("West", 0), ("Middle", 2), ("East", 4)].map(((name, x)) => {
+    `{"name":` + json.quote(name) + `,"areas":[` + area_json(x, 0, 2, 2) + "]}"
+  })
+
+  _ = manager().post("/redraws", `{"replaces":[1],"zones":[` + drawn.join(",") + "]}")
+  (red, blue, green) = (hire_crew("Red", [:gas]), hire_crew("Blue", [:gas]), hire_crew("Green"))
+  for zone in [east, west] { give_zone(zone, red) }
+  give_zone(middle, green)
+  (red, blue, green)
+}
+
 pub fn crew_minutes() -> List<Int> {
   crews = manager().get("/crews")
   List.filled_by(crews.int_at("items.size"), i => crews.int_at("items.{i}.minutes_left"))

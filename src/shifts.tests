@@ -3,31 +3,12 @@ import keys
 import tasks
 import server/scenarios { Reply }
 import ./scenes {
-  Crew, add_person, area_json, assign_hazards, crew_minutes, crew_of, end_shift, finish_area,
-  give_zone, hire_crew, join, lay_out, log, manager, pass, pick, red_site, refusal, server_keys,
-  train, with_server,
+  add_person, assign_hazards, crew_minutes, crew_of, east, end_shift, finish_area, give_zone, join,
+  log, manager, middle, pass, pick, red_site, refusal, server_keys, three_zones, train, west,
+  with_server,
 }
 
 with scenarios, Keys, keys.KeyChecks = server_keys()
-
-const west = 2
-const middle = 3
-const east = 4
-
-// Lays out three zones of two columns each, and returns Red, Blue and Green. Red has West and East,
-// and Green has Middle. Red and Blue are trained for gas.
-fn three_zones() -> (Crew, Crew, Crew) {
-  _ = lay_out(6, 2)
-  drawn = [("West", 0), ("Middle", 2), ("East", 4)].map(((name, x)) => {
-    `{"name":` + json.quote(name) + `,"areas":[` + area_json(x, 0, 2, 2) + "]}"
-  })
-
-  _ = manager().post("/redraws", `{"replaces":[1],"zones":[` + drawn.join(",") + "]}")
-  (red, blue, green) = (hire_crew("Red", [:gas]), hire_crew("Blue", [:gas]), hire_crew("Green"))
-  for zone in [east, west] { give_zone(zone, red) }
-  give_zone(middle, green)
-  (red, blue, green)
-}
 
 // The zones and the reports that passed.
 fn passed(reply: Reply) -> (List<Int>, List<Int>) {
