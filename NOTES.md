@@ -19,6 +19,7 @@
 13. Assigning hazards moves none that has a crew, gives none to an untrained crew, and leaves none waiting that some crew is trained for.
 14. After a handover, the leaving crew has no zone and no open report.
 15. A handover closes no report, and changes no border, finished square or approval.
+16. A write with a query name or a field that its route doesn't take is refused, and changes nothing.
 
 ## Other rules
 - A database holds one site. It's a rectangle of up to 200 by 200 squares, and can't be resized. That limit lets any request take in the whole site.
@@ -36,6 +37,8 @@
 - A hand pick passes to the new crew in a handover, along with its hazard. A handover makes no other report a pick.
 - A repeated handover gets its first reply, even if those zones have since been redrawn.
 - A preview doesn't use up its `Idempotency-Key`. A repeated preview is worked out afresh, and the real share may follow under the same key.
+- An unknown query name, or a body that a write doesn't take, is refused before the path's id or the `Idempotency-Key` is looked up. So it comes before a 404, a 409 and a lead's 403 `not_yours`.
+- The body of a GET is ignored.
 - A waiting hazard only goes to another zone's crew if a manager picks that crew, or assigns the waiting hazards.
 - When a hand pick is undone, the hazard goes to its zone's crew if that's trained, and otherwise waits. It doesn't go back to the crew that had it before.
 - Everyone who's signed in may read everything except the accounts, including the notes on reports and inspections.

@@ -61,7 +61,11 @@ Litter goes to its zone's crew. A hazard goes to the first of these that's train
 
 Zones, crews and the progress show `minutes_left`, in which an unfinished square counts 5. A zone's are its unfinished squares and open reports. A crew's are its zones' unfinished squares, and the open reports that it has anywhere.
 
-Reports, inspections, crews and accounts come in pages: pass a reply's `next` as `?after=`. A write that's repeated with the same `Idempotency-Key` header is only done once, except for issuing a token. A preview doesn't use up its key. A reply of over 1 MiB isn't kept, so its repeat gets 409. A refusal is `{"error": …}`, often with a `code`.
+Reports, inspections, crews and accounts come in pages of 200, or a lower `?limit=`: pass a reply's `next` as `?after=`.
+
+A refusal is `{"error": …}`, often with a `code`. A query name or a body's field that the route doesn't take gets 400 `unknown_name`, with that name in `field`, though a 401 or a 403 for the caller's role comes first. A write that takes no body accepts none, or `{}`.
+
+A write that's repeated with the same `Idempotency-Key` header is only done once, except for issuing a token. A preview doesn't use up its key. A reply of over 1 MiB isn't kept, so its repeat gets 409.
 
 ## When a crew goes home
 Hand its work over, and then clear its training:
@@ -108,6 +112,7 @@ The server won't start on an older database with a zone that's empty or in piece
 
 **Only tested:**
 - Requests are read rightly, and replies are right, including `GET /progress`, `lapsed_inspections` and `stands_for`.
+- Every route but `/healthz` refuses a query name that it doesn't take, and every write such a field. Nothing is changed.
 - Minutes are counted rightly, including those that a share or an assignment goes by.
 - A redraw closes no report, and saves each zone with the crew that was chosen. A share saves each part with its named crew.
 - A preview changes nothing, and matches the share.

@@ -8,3 +8,6 @@ limits src/main.stet
   // One file says which rows a statement can reach. Plain SQL can reach any.
   only src/access may use server/tables
   nobody may use db.unchecked
+
+  // A route that's added in another way would ignore what its handler doesn't read.
+  only src/routes may use verbs.Verbs.read, verbs.Verbs.query, verbs.Verbs.change

@@ -6,18 +6,18 @@ import server/auth
 import server/db { Page, Tx }
 import server/http { Created }
 import server/row
-import server/verbs { Verbs }
 import ./access { Manager, Role }
 import ./crews
 import ./inputs { Name, Paging }
+import ./routes
 
 pub fn add_routes(edit router: http.Router<Text>) {
-  router.read("GET /accounts", list_accounts)
-  router.change("POST /accounts", add_account)
+  routes.read(edit router, "GET /accounts", list_accounts)
+  routes.change(edit router, "POST /accounts", add_account)
 
   // A token is never stored, so a retry can't be sent the same one. It gets a new one.
-  router.change("POST /accounts/:id/token", replace_token, key: :ignored)
-  router.change("DELETE /accounts/:id/token", revoke_token)
+  routes.change(edit router, "POST /accounts/:id/token", replace_token, key: :ignored)
+  routes.change(edit router, "DELETE /accounts/:id/token", revoke_token)
 }
 
 data Account is Json, Row { id: Int, name: Text, role: Role, crew_id: Int? }

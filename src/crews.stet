@@ -7,17 +7,17 @@ import server/db { Page, Tx }
 import server/http { Created }
 import server/row
 import server/row_ids { Id }
-import server/verbs { Verbs }
 import ./access { Crews, Manager, Turn, Viewer }
 import ./dispatch
 import ./handover { Hazard }
 import ./inputs { Name, Paging }
+import ./routes
 import ./workload
 
 pub fn add_routes(edit router: http.Router<Text>) {
-  router.query("GET /crews", list_crews)
-  router.change("POST /crews", add_crew)
-  router.change("PUT /crews/:id/training", set_training)
+  routes.query(edit router, "GET /crews", list_crews)
+  routes.change(edit router, "POST /crews", add_crew)
+  routes.change(edit router, "PUT /crews/:id/training", set_training)
 }
 
 data Crew is Json { id: Id<Crews>, name: Text, training: List<Hazard>, minutes_left: Int = 0 }

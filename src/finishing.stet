@@ -2,13 +2,15 @@
 import error
 import server/db { Tx }
 import server/http
-import server/verbs { Verbs }
 import ./access { Lead, Reports, Squares }
 import ./grid { Area, Square }
 import ./plots { Plot }
+import ./routes
 import ./zones
 
-pub fn add_routes(edit router: http.Router<Text>) { router.change("POST /squares/finish", finish) }
+pub fn add_routes(edit router: http.Router<Text>) {
+  routes.change(edit router, "POST /squares/finish", finish)
+}
 
 // Finishes all of the area, or none of it. A square that's finished already keeps its first crew.
 fn finish(lead: Lead, edit tx: Tx, area: Area) {

@@ -2,14 +2,16 @@
 import json { Json }
 import server/db { Tx }
 import server/http
-import server/verbs { Verbs }
 import ./access { Manager }
 import ./assignment { Waiting }
 import ./dispatch
 import ./handover { Holder }
+import ./routes
 import ./workload
 
-pub fn add_routes(edit router: http.Router<Text>) { router.change("POST /hazards/assign", assign) }
+pub fn add_routes(edit router: http.Router<Text>) {
+  routes.change(edit router, "POST /hazards/assign", assign)
+}
 
 data Assigned { report_id: Int, crew_id: Int }
 data Outcome is Json { assigned: List<Assigned> = [], waiting: List<Int> = [] }

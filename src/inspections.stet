@@ -7,19 +7,19 @@ import server/db { Page, Tx }
 import server/http { Created }
 import server/row
 import server/row_ids { Id }
-import server/verbs { Verbs }
 import ./access { Inspections, Inspector, Turn, Viewer }
 import ./grid { Square }
 import ./inputs { Note, Paging }
+import ./routes
 import ./zones
 
 pub fn add_routes(edit router: http.Router<Text>) {
-  router.query("GET /inspections", list_inspections)
+  routes.query(edit router, "GET /inspections", list_inspections)
 
   // This leaves room to send back each square of the largest site.
   router.with(
     http.Options { max_body: 4 << 20 },
-    large => large.change("POST /zones/:id/inspections", inspect),
+    large => routes.change(edit large, "POST /zones/:id/inspections", inspect),
   )
 }
 

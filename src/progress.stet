@@ -3,15 +3,17 @@ import json { Json }
 import sql { Row }
 import server/db { Tx }
 import server/http
-import server/verbs { Verbs }
 import ./access { Viewer }
 import ./handover { Hazard }
 import ./plots { State }
 import ./reports
+import ./routes
 import ./site
 import ./zones
 
-pub fn add_routes(edit router: http.Router<Text>) { router.query("GET /progress", show_progress) }
+pub fn add_routes(edit router: http.Router<Text>) {
+  routes.query(edit router, "GET /progress", show_progress)
+}
 
 data Progress is Json {
   site: Text,

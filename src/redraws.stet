@@ -4,17 +4,20 @@ import error
 import json { Json }
 import server/db { Tx }
 import server/http { Created }
-import server/verbs { Verbs }
 import ./access { Manager }
 import ./coverage
 import ./division { Flaw, Outline }
 import ./grid { Area }
 import ./inputs { Name }
+import ./routes
 import ./zones { NewZone, Zone }
 
 pub fn add_routes(edit router: http.Router<Text>) {
   // This leaves room to make each square of the largest site a zone.
-  router.with(http.Options { max_body: 16 << 20 }, large => large.change("POST /redraws", redraw))
+  router.with(
+    http.Options { max_body: 16 << 20 },
+    large => routes.change(edit large, "POST /redraws", redraw),
+  )
 }
 
 // A zone with no `areas` takes the rest of the ground.

@@ -7,23 +7,23 @@ import server/db { Page, Tx }
 import server/http { Created }
 import server/row
 import server/row_ids { Id }
-import server/verbs { Verbs }
 import ./access { Lead, Manager, Reports, Turn, Viewer, Worker }
 import ./crews
 import ./dispatch
 import ./grid { Coordinate, Square }
 import ./handover { Hazard, Holder }
 import ./inputs { Note, Paging }
+import ./routes
 import ./site
 import ./zones
 
 pub fn add_routes(edit router: http.Router<Text>) {
-  router.query("GET /reports", list_reports)
-  router.query("GET /reports/:id", show_report)
-  router.change("POST /reports", log_report)
-  router.change("PUT /reports/:id/crew", pick_crew)
-  router.change("POST /reports/:id/clear", clear_report)
-  router.change("POST /reports/:id/dismiss", dismiss_report)
+  routes.query(edit router, "GET /reports", list_reports)
+  routes.query(edit router, "GET /reports/:id", show_report)
+  routes.change(edit router, "POST /reports", log_report)
+  routes.change(edit router, "PUT /reports/:id/crew", pick_crew)
+  routes.change(edit router, "POST /reports/:id/clear", clear_report)
+  routes.change(edit router, "POST /reports/:id/dismiss", dismiss_report)
 }
 
 pub type Kind = litter | hazard

@@ -120,7 +120,8 @@ test "a route refuses just the query names that it doesn't take, and changes not
   names = query_names_of("GET /reports") + ["preview", "id", "name", "Limit", "limit[]"]
   for_each_route(route => {
     for name in names {
-      reply = route.send("?{name.percent_encode()}=", body_for(route.name))
+      value = if name == "limit" { "1" } else { "" }
+      reply = route.send("?{name.percent_encode()}={value}", body_for(route.name))
       if query_names_of(route.name).has(name) {
         expect reply.status() == 200
       } else {

@@ -5,17 +5,19 @@ import json { Json }
 import server/db { Tx }
 import server/http { Created }
 import server/row_ids { Id }
-import server/verbs { Verbs }
 import ./access { Manager, Zones }
 import ./crews
 import ./cutting
 import ./grid { Area, Square }
 import ./inputs { Name }
+import ./routes
 import ./strips { Spot }
 import ./workload
 import ./zones { NewZone }
 
-pub fn add_routes(edit router: http.Router<Text>) { router.change("POST /zones/:id/share", share) }
+pub fn add_routes(edit router: http.Router<Text>) {
+  routes.change(edit router, "POST /zones/:id/share", share)
+}
 
 // Postgres would refuse that character, but a preview's names never reach it.
 type PartName = Name where not it.has(0), "can't have a null character"

@@ -3,13 +3,13 @@ import error
 import json { Json }
 import server/db { Tx }
 import server/http
-import server/verbs { Verbs }
 import ./access { Manager }
 import ./crews
 import ./dispatch
+import ./routes
 
 pub fn add_routes(edit router: http.Router<Text>) {
-  router.change("POST /crews/:id/handover", hand_over_work)
+  routes.change(edit router, "POST /crews/:id/handover", hand_over_work)
 }
 
 data Successor is Json { crew_id: Int }

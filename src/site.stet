@@ -4,16 +4,16 @@ import json { Json }
 import sql { Row }
 import server/db { Tx }
 import server/http { Created }
-import server/verbs { Verbs }
 import ./access { Manager, Viewer }
 import ./grid { Area, Side, Square }
 import ./inputs { Name }
 import ./plots { Plot }
+import ./routes
 import ./zones { NewZone, Zone }
 
 pub fn add_routes(edit router: http.Router<Text>) {
-  router.change("POST /site", lay_out_site)
-  router.query("GET /site", show_site)
+  routes.change(edit router, "POST /site", lay_out_site)
+  routes.query(edit router, "GET /site", show_site)
 }
 
 pub data Site is Row { name: Text, width: Side, height: Side }

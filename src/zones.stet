@@ -5,19 +5,19 @@ import sql { Row }
 import server/db { Tx }
 import server/http
 import server/row_ids { Id }
-import server/verbs { Verbs }
 import ./access { Manager, Turn, Viewer, Zones }
 import ./crews
 import ./dispatch
 import ./grid { Patch, Square }
 import ./plots { Plot, State }
+import ./routes
 import ./workload { Workload }
 
 pub fn add_routes(edit router: http.Router<Text>) {
-  router.query("GET /zones", list_zones)
-  router.query("GET /zones/:id", show_zone)
-  router.query("GET /zones/:id/squares", list_squares)
-  router.change("PUT /zones/:id/crew", set_crew)
+  routes.query(edit router, "GET /zones", list_zones)
+  routes.query(edit router, "GET /zones/:id", show_zone)
+  routes.query(edit router, "GET /zones/:id/squares", list_squares)
+  routes.change(edit router, "PUT /zones/:id/crew", set_crew)
 }
 
 pub data ZoneRow is Row { id: Id<Zones>, name: Text, crew_id: Int? }
