@@ -3,8 +3,8 @@ import keys
 import tasks
 import server/scenarios { Reply }
 import ./scenes {
-  add_person, assign_hazards, crew_minutes, crew_of, east, end_shift, finish_area, give_zone, join,
-  log, manager, middle, pass, pick, red_site, refusal, server_keys, three_zones, train, west,
+  Crew, add_person, assign_hazards, crew_minutes, crew_of, east, end_shift, finish_area, give_zone,
+  join, log, manager, middle, pass, pick, red_site, refusal, server_keys, three_zones, train, west,
   with_server,
 }
 
@@ -118,6 +118,37 @@ test "a hazard that the new crew isn't trained for goes to its zone's crew, or w
   })
 }
 
+// Red has gas in East, litter and gas in West, and by a pick, gas in Middle, which is Blue's. Those
+// are reports 1, 3, 4 and 5. Report 2 is sharps in West, and is already waiting.
+fn five_reports() -> (Crew, Crew, Crew) {
+  (red, blue, green) = three_zones()
+  give_zone(middle, blue)
+  _ = log(red.lead, 5, 1, :gas)
+  _ = log(red.lead, 1, 0, :sharps)
+  _ = log(red.lead, 0, 1)
+  _ = log(red.lead, 0, 0, :gas)
+  _ = log(red.lead, 2, 0, :gas)
+  _ = pick(5, red.id)
+  (red, blue, green)
+}
+
+test "the reply lists the leaving crew's hazards that are left with nobody" {
+  with_server(() => {
+    (red, blue, green) = five_reports()
+    expect end_shift(red, green).body == `{"zone_ids":[2,4],"report_ids":[3],"waiting":[1,4]}`
+    expect crew_of(5) == blue.id
+    expect manager().get("/progress").int_at("hazards_without_crew") == 3
+  })
+}
+
+test "a hazard that was already waiting isn't listed" {
+  with_server(() => {
+    (red, blue, _) = five_reports()
+    expect end_shift(red, blue).body == `{"zone_ids":[2,4],"report_ids":[1,3,4,5],"waiting":[]}`
+    expect crew_of(2) is none
+  })
+}
+
 test "a crew that has left can be assigned hazards, until its training is cleared" {
   with_server(() => {
     (red, blue, _) = three_zones()
@@ -133,7 +164,7 @@ test "a crew that has left can be assigned hazards, until its training is cleare
 test "there may be nothing to hand over, and a repeat gets the first reply" {
   with_server(() => {
     (red, blue, green) = three_zones()
-    expect end_shift(blue, red).body == `{"zone_ids":[],"report_ids":[]}`
+    expect end_shift(blue, red).body == `{"zone_ids":[],"report_ids":[],"waiting":[]}`
 
     client = manager().with_header("idempotency-key", "k")
     (path, body) = ("/crews/{red.id}/handover", json.object().put("crew_id", blue.id).finish())
