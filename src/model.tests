@@ -314,13 +314,23 @@ fn Model.assign(edit self) {
   expect reply.json_at("waiting") == json.encode(waiting)
 }
 
+fn open_hazards(has_crew: Bool) -> List<Int> {
+  listed = manager().get("/reports?kind=hazard&status=open&has_crew={has_crew}")
+  List.filled_by(listed.int_at("items.size"), i => listed.int_at("items.{i}.id"))
+}
+
 // A hazard that the new crew isn't trained for is left for `hand_out`, as if nobody had it.
 fn Model.end_shift(edit self, leaving: Crew, successor: Crew) {
+  had_crew = open_hazards(has_crew: true)
   reply = end_shift(leaving, successor)
   if leaving.id == successor.id {
     expect reply.status() == 400
     return
   }
+
+  // This asks the server, and not the model's own rule. No hazard loses its crew unannounced.
+  dropped = open_hazards(has_crew: false).filter(id => had_crew.has(id))
+  expect reply.json_at("waiting") == json.encode(dropped)
 
   zones = @zone_crews.keys().filter(zone => @zone_crews[zone] == some(leaving.id))
   for zone in zones { @zone_crews[zone] = successor.id }
