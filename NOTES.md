@@ -1,7 +1,7 @@
 # Notes
 
 ## Open questions about the spec
-- **What should a handover do with a hazard that the new crew isn't trained for?** The ticket gives that crew every open report, but rule 4 forbids this one, and it can't stay with the leaving crew. Here the handover goes ahead without it. The hazard loses any hand pick, and goes to its zone's crew if that's trained, or else waits. It isn't in `report_ids`. The other choice is to refuse the whole handover, which would leave all the work with people who have gone home.
+None.
 
 ## Rules that must always hold
 1. Every square belongs to exactly one zone.
@@ -20,6 +20,7 @@
 14. After a handover, the leaving crew has no zone and no open report.
 15. A handover closes no report, and changes no border, finished square or approval.
 16. A write with a query name or a field that its route doesn't take is refused, and changes nothing.
+17. A handover's `waiting` lists exactly the hazards that had a crew before it, and have none after.
 
 ## Other rules
 - A database holds one site. It's a rectangle of up to 200 by 200 squares, and can't be resized. That limit lets any request take in the whole site.
@@ -34,7 +35,7 @@
 - Finishing a square again changes nothing, so the first crew keeps the credit.
 - A failed inspection makes the squares that it names unfinished and unapproved, and leaves the others as they were. It stands for any zone that has one of them, until that square is inspected again.
 - A crew that loses a training loses those hazards at once, even hand-picked ones.
-- A hand pick passes to the new crew in a handover, along with its hazard. A handover makes no other report a pick.
+- A hand pick passes to the new crew in a handover, along with its hazard. If that crew lacks the training, the pick ends. A handover makes no other report a pick.
 - A repeated handover gets its first reply, even if those zones have since been redrawn.
 - A preview doesn't use up its `Idempotency-Key`. A repeated preview is worked out afresh, and the real share may follow under the same key.
 - An unknown query name, or a body that a write doesn't take, is refused before the path's id or the `Idempotency-Key` is looked up. So it comes before a 404, a 409 and a lead's 403 `not_yours`.

@@ -42,7 +42,7 @@ The roles are `manager`, `inspector`, `lead` and `landowner`. Squares are counte
 | `POST /zones/:id/share` | manager | Cuts the zone into 2 to 20 `parts`, each `{name, crew_id}`, for different crews. Replies with the `parts`, each `{zone_id, name, crew_id, bounds, squares, minutes_left}`. With `"preview": true` it saves nothing, and the ids are null |
 | `PUT /zones/:id/crew` | manager | Gives the zone to `{crew_id}`, which may be null |
 | `POST /crews`, `PUT /crews/:id/training` | manager | Adds `{name, training}`, or replaces its `{training}`, a list of hazards |
-| `POST /crews/:id/handover` | manager | Passes the crew's zones and open reports to another, `{crew_id}`. Replies with the `zone_ids` and `report_ids` that passed, in rising order |
+| `POST /crews/:id/handover` | manager | Passes the crew's zones and open reports to another, `{crew_id}`. Replies with the `zone_ids` and `report_ids` that passed, and the ids of its hazards that are now `waiting` with no crew, each in rising order |
 | `POST /reports` | all but the landowner | Logs `{x, y, kind, hazard, note, minutes}`. It takes 1 to 600 minutes to deal with, or 10 if that's left out. The kind is `litter` or `hazard`. A hazard is `sharps`, `biological`, `chemical`, `gas`, `electrical`, `structural` or `unidentified` |
 | `PUT /reports/:id/crew` | manager | Hand-picks a trained `{crew_id}` for a hazard. Null takes it back from the crew that was picked, and does nothing if none was |
 | `POST /hazards/assign` | manager | Gives each waiting hazard, oldest first, to the trained crew with the fewest minutes left, counting those just given. A tie goes to the older crew. It isn't a hand pick. Replies with `assigned`, each `{report_id, crew_id}`, and the ids that are still `waiting` |
@@ -77,7 +77,7 @@ The new crew gets its zones, finished or not, and its open reports anywhere on t
 
 **Until its training is cleared, `POST /hazards/assign` can give it hazards again,** and is likely to, since it has no minutes left. With no zones and no training, it only gets work if you give it a zone. Clear the training second, or the crew loses its hazards before they can pass. Note what `GET /crews` shows first, so that you can put it back for the next shift.
 
-**A hazard that the new crew isn't trained for doesn't pass to it,** and isn't in `report_ids`. It goes to its zone's crew if that's trained, and otherwise waits. `GET /progress` counts those that wait in `hazards_without_crew`, and you can assign them once the training is cleared.
+**A hazard that the new crew isn't trained for doesn't pass to it,** and isn't in `report_ids`. It goes to its zone's crew if that's trained, and otherwise waits. The reply's `waiting` lists those that now wait, and you can assign them once the training is cleared. It leaves out any that were already waiting, while `GET /progress` counts them all in `hazards_without_crew`.
 
 ## How a zone is shared
 The first half of the parts, rounded down, is one group, and the rest are another. A cut is a line right across the ground, between two columns or two rows, and the first group takes the side with the lower coordinates. It's allowed if each side is one connected patch, with a square for each of its group's parts.
@@ -119,7 +119,7 @@ The server won't start on an older database with a zone that's empty or in piece
 - An inspection marks the right squares.
 - A hazard isn't taken from a trained crew and left waiting, unless a pick is undone or that crew hands over.
 - Assigning takes the oldest hazard first, and moves none that has a crew.
-- A handover leaves the crew with no zone and no open report, and lists those that passed. It closes no report, and changes no border, finished square or approval. If it's refused, it changes nothing.
+- A handover leaves the crew with no zone and no open report, and lists those that passed. Its `waiting` is just the hazards that had a crew before it, and have none after. It closes no report, and changes no border, finished square or approval. If it's refused, it changes nothing.
 
 The tests compare the server with a plain model on those, over random mornings. Roles, retries, pages, requests that race and reads during a redraw have tests of their own.
 

@@ -28,15 +28,19 @@ pub fn review_hazards(edit tx: Tx, turn: Turn) {
   _ = review(edit tx, turn, open_reports().where("hazard is not null"))
 }
 
-// Takes every open report from a crew that has given up its zones. Returns those that `successor`
-// got, which leaves out the hazards that it isn't trained for.
-pub fn pass_reports(edit tx: Tx, turn: Turn, leaving: Int, successor: Int) -> List<Int> {
-  var passed = List<Int>()
+// The reports that the new crew got, and the hazards that nobody did. Any others went to their
+// zones' crews.
+pub data HandedOver { passed: List<Int> = [], waiting: List<Int> = [] }
+
+// Takes every open report from a crew that has given up its zones.
+pub fn pass_reports(edit tx: Tx, turn: Turn, leaving: Int, successor: Int) -> HandedOver {
+  var handed = HandedOver {}
   for holder, ids in review(edit tx, turn, open_reports().where("crew_id = {leaving}"), successor) {
-    if holder.crew_id == some(successor) { passed.extend(ids) }
+    if holder.crew_id == some(successor) { handed.passed.extend(ids) }
+    if holder.crew_id is none { handed.waiting.extend(ids) }
   }
 
-  passed
+  handed
 }
 
 // A `successor` takes over from whoever has these reports. Returns those that moved, by new holder.

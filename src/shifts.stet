@@ -14,10 +14,10 @@ pub fn add_routes(edit router: http.Router<Text>) {
 
 data Successor is Json { crew_id: Int }
 
-// What passed from the one crew to the other.
-data Passed is Json { zone_ids: List<Int>, report_ids: List<Int> }
+// What passed from the one crew to the other, and the hazards that were left with nobody.
+data Outcome is Json { zone_ids: List<Int>, report_ids: List<Int>, waiting: List<Int> }
 
-fn hand_over_work(_: Manager, edit tx: Tx, id: Int, successor: Successor) -> Passed {
+fn hand_over_work(_: Manager, edit tx: Tx, id: Int, successor: Successor) -> Outcome {
   turn = access.take_turn(edit tx)
   _ = error.found(tx.one<Int>("select id from {access.crews()} where id = {id}"))
   error.check(successor.crew_id != id, "A crew can't take over from itself.")
@@ -27,7 +27,13 @@ fn hand_over_work(_: Manager, edit tx: Tx, id: Int, successor: Successor) -> Pas
   zone_ids = tx.execute_all<Int>(
     "update {turn.zones()} set crew_id = {successor.crew_id} where crew_id = {id} returning id"
   )
-  report_ids = dispatch.pass_reports(edit tx, turn, id, successor.crew_id)
+  handed = dispatch.pass_reports(edit tx, turn, id, successor.crew_id)
+
+  // This adds nothing to `waiting`, since another crew only loses a hazard to one that's trained.
   dispatch.review_zones(edit tx, turn, zone_ids)
-  Passed { zone_ids: zone_ids.sorted(), report_ids: report_ids.sorted() }
+  Outcome {
+    zone_ids: zone_ids.sorted(),
+    report_ids: handed.passed.sorted(),
+    waiting: handed.waiting.sorted(),
+  }
 }

@@ -133,15 +133,16 @@ def shifts():
     (early, _), (late, _), (night, _) = hire("Early", ["gas"]), hire("Late", ["gas"]), hire("Night", [])
     [whole] = redraw("join the parts", call("GET", "/zones")["items"], [{"name": "Meadow"}])
     timed("give it to one crew", "PUT", f"/zones/{whole['id']}/crew", {"crew_id": early})
-    report_ids = list(range(1, REPORTS + 1))
-    assert hand_over("hand over one zone", early, late) == {"zone_ids": [whole["id"]], "report_ids": report_ids}
+    all_passed = {"report_ids": list(range(1, REPORTS + 1)), "waiting": []}
+    assert hand_over("hand over one zone", early, late) == {"zone_ids": [whole["id"]]} | all_passed
 
     singles = [{"name": "Square", "areas": [{"x": x, "y": y}]} for y in range(SIDE) for x in range(SIDE)]
     zone_ids = [zone["id"] for zone in redraw("a zone for each square again", [whole], singles)]
-    assert hand_over("hand over every zone", late, early) == {"zone_ids": zone_ids, "report_ids": report_ids}
+    assert hand_over("hand over every zone", late, early) == {"zone_ids": zone_ids} | all_passed
 
     passed = hand_over("hand over to an untrained crew", early, night)
     assert (passed["zone_ids"], len(passed["report_ids"])) == (zone_ids, REPORTS - REPORTS // 2)
+    assert passed["waiting"] == sorted(set(all_passed["report_ids"]) - set(passed["report_ids"]))
     progress = call("GET", "/progress", server=1)
     assert (progress["hazards_without_crew"], progress["minutes_left"]) == (REPORTS // 2, whole["minutes_left"])
     assert call("GET", f"/reports?crew_id={early}")["items"] == []
