@@ -36,6 +36,13 @@ def hire(name, training):
     return crew, call("POST", f"/accounts/{lead}/token")["token"]
 
 
+def redraw_as_tiles(zones, side):
+    """Replaces all the zones of the largest site with square ones, and returns those."""
+    starts = range(0, 200, side)
+    tiles = [{"name": "Tile", "areas": [{"x": x, "y": y, "width": side, "height": side}]} for y in starts for x in starts]
+    return call("POST", "/redraws", {"replaces": [zone["id"] for zone in zones], "zones": tiles})["zones"]
+
+
 @contextlib.contextmanager
 def serving(copies, **settings):
     servers = []

@@ -3,35 +3,15 @@
 
 It counts the rows that Postgres reads, which unlike the time doesn't depend on the machine.
 """
-import os
-import subprocess
-import time
-
+from postgres import rows_read, sql, start_afresh
 from servers import call, hire, serving
 
 SIDE = 200
 REPORTS = 300
-URL = os.environ["DATABASE_URL"]
 
 # A fair request goes over the site a few times. One that goes over it for each report is far above this.
 MOST_ROWS_READ = 50 * SIDE**2
 wasteful = []
-
-
-def sql(statement):
-    return subprocess.check_output(["psql", "-XqAt", URL, "-c", statement], text=True).strip()
-
-
-def rows_read():
-    """A connection has only reported all of its work once it has closed."""
-    others = """select count(*) from pg_stat_activity
-                where datname = current_database() and usename = user and pid <> pg_backend_pid()"""
-    for _ in range(300):
-        if sql(others) == "0":
-            return int(sql("""select (select sum(seq_tup_read) from pg_stat_user_tables)
-                                   + (select sum(idx_tup_read) from pg_stat_user_indexes)"""))
-        time.sleep(0.1)
-    raise TimeoutError("the server's connections didn't close")
 
 
 def measured(method, path, *rest):
@@ -58,12 +38,7 @@ def add_reports(count):
 
 def morning(analyzed):
     """Postgres last looked at the `analyzed` tables when every report was closed, and before any redraw."""
-    schema = "old_statistics_on_" + "_".join(analyzed)
-    print(schema)
-    sql(f"create schema {schema}")
-    os.environ["PGOPTIONS"] = f"-c search_path={schema}"
-    os.environ["DATABASE_URL"] = f"{URL}{'&' if '?' in URL else '?'}schema={schema}"
-
+    start_afresh("old_statistics_on_" + "_".join(analyzed))
     with serving(1):
         for table in ["zone", "square", "report"]:
             sql(f"alter table {table} set (autovacuum_enabled = off)")
