@@ -5,13 +5,14 @@ It takes about four minutes, and wants a quiet machine. After `stet build`, run:
 
     PROGRAM=tmp/main PORT=8080 DATA=$(mktemp -d) kit/bin/with-database slow/back_and_forth.py
 """
+import os
 import pathlib
 import sys
 import time
 
 sys.path.append(str(pathlib.Path(__file__).parent.parent / "test"))
-from postgres import start_afresh
-from servers import call, redraw_as_tiles, serving
+from postgres import sql, start_afresh
+from servers import call, hire, redraw_as_tiles, serving
 
 MOST_SECONDS = 3
 too_slow = []
@@ -38,5 +39,23 @@ for side in [2, 1]:
         zones = there_and_back([call("POST", "/site", {"name": "Meadow", "width": 200, "height": 200})], side)
         time.sleep(90)
         there_and_back(zones, side)
+
+# Once a connection has sent a statement five times, Postgres may stop planning it for its values.
+# That can cost time without reading more rows. Here it always does.
+start_afresh("generic_plans")
+with serving(1, DATABASE_URL=os.environ["DATABASE_URL"] + "&options=-c%20plan_cache_mode%3Dforce_generic_plan"):
+    (red, _), (blue, _) = hire("Red", []), hire("Blue", [])
+    site = call("POST", "/site", {"name": "Meadow", "width": 200, "height": 200})
+    call("PUT", f"/zones/{site['id']}/crew", {"crew_id": red})
+    zones = there_and_back([site], 1)
+    for table in ["zone", "square"]:
+        sql(f"alter table {table} set (autovacuum_enabled = off)")
+    sql("vacuum analyze zone, square")
+
+    zones = timed("zones of 1 by 1", redraw_as_tiles, zones, 1)
+    for path in ["/progress", "/zones", "/crews", "/inspections"]:
+        timed(path, call, "GET", path)
+    timed("handover", call, "POST", f"/crews/{red}/handover", {"crew_id": blue})
+    timed("quarters", redraw_as_tiles, zones, 100)
 
 assert not too_slow, too_slow
