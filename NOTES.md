@@ -21,6 +21,7 @@ None.
 15. A handover closes no report, and changes no border, finished square or approval.
 16. A write with a query name or a field that its route doesn't take is refused, and changes nothing.
 17. A handover's `waiting` lists exactly the hazards that had a crew before it, and have none after.
+18. A redraw that's within the limits doesn't time out because of earlier redraws.
 
 ## Other rules
 - A database holds one site. It's a rectangle of up to 200 by 200 squares, and can't be resized. That limit lets any request take in the whole site.

@@ -123,4 +123,6 @@ The server won't start on an older database with a zone that's empty or in piece
 
 The tests compare the server with a plain model on those, over random mornings. Roles, retries, pages, requests that race and reads during a redraw have tests of their own.
 
-test/full_size.py runs a 200 by 200 site through two copies of the server. There a redraw of the whole site takes up to about three seconds, and a share about as long. A handover of 40,000 zones takes under half a second, or up to four seconds with 40,000 open reports. Other writes wait for any of those, or for a preview. If more than a dozen are waiting, most reads wait too. test/stale_statistics.py, which needs psql, limits how many rows a request reads on that site when Postgres's statistics are out of date.
+test/full_size.py runs a 200 by 200 site through two copies of the server. There a redraw of the whole site takes up to about three seconds, and a share about as long. A handover of 40,000 zones takes under half a second, or up to four seconds with 40,000 open reports. Other writes wait for any of those, or for a preview. If more than a dozen are waiting, most reads wait too.
+
+It's only tested that those times don't depend on what came before. test/stale_statistics.py limits how many rows a request reads on that site when Postgres's statistics are out of date, and test/redraw_histories.py does so for redraws that follow others. slow/back_and_forth.py, which is run by hand, times redraws with real pauses between them. All three need psql.

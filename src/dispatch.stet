@@ -4,6 +4,7 @@ import sql { Row }
 import server/db { Tx }
 import ./access { Turn }
 import ./handover { Hazard, Holder, Training }
+import ./lookups
 import ./reports
 import ./zones
 
@@ -21,7 +22,7 @@ fn open_reports() -> sql.Rows<OpenReport> {
 }
 
 pub fn review_zones(edit tx: Tx, turn: Turn, zone_ids: [Int]) {
-  _ = review(edit tx, turn, open_reports().where("zone_id = any({zone_ids})"))
+  _ = review(edit tx, turn, open_reports().where("zone_id {lookups.among(zone_ids)}"))
 }
 
 pub fn review_hazards(edit tx: Tx, turn: Turn) {
@@ -74,6 +75,6 @@ fn review(
 pub fn save_holder(edit tx: Tx, turn: Turn, report_ids: [Int], holder: Holder) {
   tx.execute("""
     update {turn.reports()} set crew_id = {holder.crew_id}, is_hand_picked = {holder.is_hand_picked}
-    where id = any({report_ids})
+    where id {lookups.among(report_ids)}
     """)
 }

@@ -5,6 +5,7 @@ import sql { Row }
 import server/db { Tx }
 import ./access
 import ./grid { Square }
+import ./lookups
 import ./plots { Plot }
 import ./reports
 
@@ -51,7 +52,7 @@ pub fn of_crews(edit tx: Tx, crew_ids: [Int], except_zone: Int? = none) -> Map<I
   zone_crews = Map.of(zones, zone => (zone.id, zone.crew_id))
   unfinished = tx.all<Total>("""
     select zone_id as id, count(*) as total from {access.squares()}
-    where finished_by is null and zone_id = any({zone_crews.keys()}) group by zone_id
+    where finished_by is null and zone_id {lookups.among(zone_crews.keys())} group by zone_id
     """)
 
   var counted = reports.with_zones()

@@ -9,6 +9,7 @@ import ./access { Manager, Turn, Viewer, Zones }
 import ./crews
 import ./dispatch
 import ./grid { Patch, Square }
+import ./lookups
 import ./plots { Plot, State }
 import ./routes
 import ./workload { Workload }
@@ -31,7 +32,7 @@ pub fn find(edit tx: Tx, id: Int) -> ZoneRow {
 }
 
 pub fn find_several(edit tx: Tx, ids: [Int]) -> List<ZoneRow> {
-  tx.all<ZoneRow>("select * from {access.zones()} where id = any({ids}) order by id")
+  tx.all<ZoneRow>("select * from {access.zones()} where id {lookups.among(ids)} order by id")
 }
 
 pub data NewZone { name: Text, crew_id: Int?, patch: Patch }
@@ -54,24 +55,32 @@ pub fn add(edit tx: Tx, turn: Turn, new: [NewZone]) -> List<Int> {
     for square in zone.patch.squares { placements.push(Placement { square, zone_id: ids[i] }) }
   }
 
-  _ = tx.insert_all(
-    turn.squares(),
-    placements,
-    on_conflict: "(x, y) do update set zone_id = excluded.zone_id",
-  )
+  lookups.with_indexes(edit tx, same => {
+    _ = same.insert_all(
+      turn.squares(),
+      placements,
+      on_conflict: "(x, y) do update set zone_id = excluded.zone_id",
+    )
+  })
+
   ids
 }
 
 // Like `add`, for zones that cover the ground of the old ones. It hands their reports over too.
 pub fn replace(edit tx: Tx, turn: Turn, old_ids: [Int], new: [NewZone]) -> List<Int> {
   ids = add(edit tx, turn, new)
-  tx.execute("delete from {turn.zones()} where id = any({old_ids})")
+  lookups.with_indexes(edit tx, same => {
+    same.execute("delete from {turn.zones()} where id {lookups.among(old_ids)}")
+  })
+
   dispatch.review_zones(edit tx, turn, ids)
   ids
 }
 
 pub fn plots_in(edit tx: Tx, zone_ids: [Int]) -> List<Plot> {
-  tx.all<Plot>("select * from {access.squares()} where zone_id = any({zone_ids}) order by y, x")
+  tx.all<Plot>(
+    "select * from {access.squares()} where zone_id {lookups.among(zone_ids)} order by y, x"
+  )
 }
 
 // `squares`, `finished` and `approved` are counts, and `inspections` are those that stand.
