@@ -47,4 +47,5 @@ None.
 - Crews, accounts, reports and inspections are never deleted. Revoking the first account's token doesn't affect ADMIN_TOKEN.
 - A write that has already been received when its token is revoked may still be saved.
 - Reads may wait behind many writes.
+- The server may open two database connections even if SQL_POOL is 1, so that `/healthz` has one.
 - No other program writes to the database.

@@ -56,6 +56,7 @@ The roles are `manager`, `inspector`, `lead` and `landowner`. Squares are counte
 | `GET /reports`, `/reports/:id` | all | Filter by `zone_id`, `crew_id`, `kind`, `status` (`open`, `cleared` or `dismissed`) and `has_crew`. A zone that's been replaced gets 404 |
 | `GET /crews`, `/inspections` | all | An inspection lists the zones that it `stands_for` now |
 | `GET` and `POST /accounts`, `POST` and `DELETE /accounts/:id/token` | manager | Lists and adds `{name, role, crew_id}`, and issues and revokes tokens |
+| `GET /healthz` | anyone, with no token | 200 `ok`, or 503 if the database doesn't answer within three seconds. Writes that are waiting their turn don't affect it. It ignores its query |
 
 Litter goes to its zone's crew. A hazard goes to the first of these that's trained for it: a hand-picked crew, the zone's crew, and the crew that already has it. Otherwise it waits with no crew.
 
@@ -112,7 +113,6 @@ The server won't start on an older database with a zone that's empty or in piece
 
 **Only tested:**
 - Requests are read rightly, and replies are right, including `GET /progress`, `lapsed_inspections` and `stands_for`.
-- Every route but `/healthz` refuses a query name that it doesn't take, and every write such a field. Nothing is changed.
 - Minutes are counted rightly, including those that a share or an assignment goes by.
 - A redraw closes no report, and saves each zone with the crew that was chosen. A share saves each part with its named crew.
 - A preview changes nothing, and matches the share.
@@ -121,7 +121,7 @@ The server won't start on an older database with a zone that's empty or in piece
 - Assigning takes the oldest hazard first, and moves none that has a crew.
 - A handover leaves the crew with no zone and no open report, and lists those that passed. Its `waiting` is just the hazards that had a crew before it, and have none after. It closes no report, and changes no border, finished square or approval. If it's refused, it changes nothing.
 
-The tests compare the server with a plain model on those, over random mornings. Roles, retries, pages, requests that race and reads during a redraw have tests of their own.
+The tests compare the server with a plain model on those, over random mornings. Roles, retries, pages, `/healthz`, requests that race and reads during a redraw have tests of their own. So does the rule that an unknown query name or field is refused and changes nothing, which is tried on every route.
 
 test/full_size.py runs a 200 by 200 site through two copies of the server. There a redraw of the whole site takes up to about three seconds, and a share about as long. A handover of 40,000 zones takes under half a second, or up to four seconds with 40,000 open reports. Other writes wait for any of those, or for a preview. If more than a dozen are waiting, most reads wait too.
 

@@ -14,6 +14,7 @@ import ./crews
 import ./database
 import ./finishing
 import ./hazards
+import ./health
 import ./inspections
 import ./progress
 import ./redraws
@@ -50,7 +51,7 @@ fn add_routes(edit router: http.Router<Text>) {
   finishing.add_routes(edit router)
   inspections.add_routes(edit router)
   progress.add_routes(edit router)
-  router.health("/healthz", () => true)
+  health.add_routes(edit router)
 }
 
 // HOSTS lists the names that the server answers to, and DATABASE_URL names the database.
@@ -72,6 +73,9 @@ pub fn main() {
   // Changes to the cleanup take turns, across all copies of the server (`access.take_turn`). So
   // what a handler has checked is still true when it commits.
   var opened = db.open_from_settings(db.all_read_committed())
+
+  // The library keeps a connection from the writes if it has a second, and /healthz needs that.
+  if settings.int("SQL_POOL", min: 1) == 1 { opened.set_max_connections(2) }
   opened.migrate<database.Migrations>()
 
   // Up to four cores serve requests. They share what's created above, and the database's
