@@ -66,7 +66,14 @@ Reports, inspections, crews and accounts come in pages of 200, or a lower `?limi
 
 A refusal is `{"error": …}`, often with a `code`. A query name or a body's field that the route doesn't take gets 400 `unknown_name`, with that name in `field`, though a 401 or a 403 for the caller's role comes first. A write that takes no body accepts none, or `{}`.
 
-A write that's repeated with the same `Idempotency-Key` header is only done once, except for issuing a token. A preview doesn't use up its key. A reply of over 1 MiB isn't kept, so its repeat gets 409.
+## Repeating a write
+Send a write with an `Idempotency-Key` header, and if no reply comes, send the same request with the same key. It isn't done twice, and gets its first reply, within two limits:
+- **A key lasts 24 hours from its first use.** After that a repeat is a new write, so it may log a second report. Look at what's saved before you send one that old.
+- **The first reply isn't always kept.** A repeat gets 409 `already_done` if that reply was over 1 MiB. So does a repeated layout, redraw, share or change of a zone's crew, once a zone in its reply has been replaced.
+
+**`already_done` means that the write succeeded.** Don't send it again under a new key, or with none. Read how things stand now, from `GET /zones` or `GET /reports`, and go on from there.
+
+A different request under a used key gets 409 `key_reused`. A preview or a refusal doesn't use up its key. Issuing a token ignores the key, so each repeat issues a new one.
 
 ## When a crew goes home
 Hand its work over, and then clear its training:
