@@ -68,6 +68,8 @@ pub Strict<W: Caller<Text>, A: record of Input + Fields> is Caller<Text> {
     if sent.request.may_write() and not takes_body<A> { check_no_body(sent) }
     Strict { caller }
   }
+
+  fn rank(self) -> Int { @caller.rank() }
 }
 
 pub data WholeRequest { request: http.Request }
