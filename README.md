@@ -130,6 +130,6 @@ The server won't start on an older database with a zone that's empty or in piece
 
 The tests compare the server with a plain model on those, over random mornings. Roles, retries, pages, `/healthz`, requests that race and reads during a redraw have tests of their own. So does the rule that an unknown query name or field is refused and changes nothing, which is tried on every route.
 
-test/full_size.py runs a 200 by 200 site through two copies of the server. There a redraw of the whole site takes up to about three seconds, and a share about as long. A handover of 40,000 zones takes under half a second, or up to four seconds with 40,000 open reports. Other writes wait for any of those, or for a preview. If more than a dozen are waiting, most reads wait too.
+test/full_size.py runs a 200 by 200 site through two copies of the server. There a redraw of the whole site takes up to about three seconds, and a share about as long. A handover of 40,000 zones takes about half a second. With 40,000 open reports, each of those can take four or five seconds. Other writes wait for any of those, or for a preview. If more than a dozen are waiting, most reads wait too.
 
 It's only tested that those times don't depend on what came before. test/stale_statistics.py limits how many rows a request reads on that site when Postgres's statistics are out of date, and test/redraw_histories.py does so for redraws that follow others. slow/back_and_forth.py, which is run by hand, times redraws with real pauses between them. All three need psql.
