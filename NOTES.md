@@ -40,7 +40,7 @@ None.
 - A repeated handover gets its first reply, even if those zones have since been redrawn.
 - A preview doesn't use up its `Idempotency-Key`. A repeated preview is worked out afresh, and the real share may follow under the same key.
 - An unknown query name, or a body that a write doesn't take, is refused before the path's id or the `Idempotency-Key` is looked up. So it comes before a 404, a 409 and a lead's 403 `not_yours`.
-- The body of a GET is ignored.
+- A write that takes no body gives 413, and not 400, for one of over 64 KiB, as other routes do. The body of a GET is otherwise ignored.
 - A waiting hazard only goes to another zone's crew if a manager picks that crew, or assigns the waiting hazards.
 - When a hand pick is undone, the hazard goes to its zone's crew if that's trained, and otherwise waits. It doesn't go back to the crew that had it before.
 - Everyone who's signed in may read everything except the accounts, including the notes on reports and inspections.

@@ -95,7 +95,9 @@ fn check_query(request: http.Request, known: [Text]) {
 data NoFields is Json {}
 
 fn check_no_body(sent: http.Sent) {
-  if not sent.body().is_empty() { _ = sent.read<NoFields>() }
+  // A body over `max_body` is never read, so it isn't there. The library goes on to give that 413.
+  body = sent.body() catch error.Error { status: 500, .. } { return }
+  if not body.is_empty() { _ = sent.read<NoFields>() }
 }
 
 // ## What a handler's inputs take

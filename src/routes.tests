@@ -162,6 +162,14 @@ test "a write refuses a field that it doesn't take, or a body that's no object, 
   })
 }
 
+test "a write that takes no body refuses one that's too large to read, and changes nothing" {
+  for_each_route(route => {
+    if route.method != "GET" and body_for(route.name).is_empty() {
+      expect route.send("", `{"note":"` + "x".repeat(65_536) + `"}`).status() == 413
+    }
+  })
+}
+
 test "a stranger's 401 comes before an unknown name" {
   for_each_route(route => {
     expect anonymous().call(route.method, "{route.path}?dry=1", "").status() == 401
