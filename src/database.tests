@@ -6,8 +6,8 @@ import tasks
 import server/scenarios
 import server/test_db
 import ./scenes {
-  finish_area, give_zone, hire_crew, lay_out, log, manager, pass, server_keys, site_map,
-  split_columns, with_server,
+  fail_inspection, finish_area, give_zone, hire_crew, lay_out, log, manager, pass, server_keys,
+  site_map, split_columns, with_server,
 }
 
 with scenarios, Keys, keys.KeyChecks = server_keys()
@@ -65,7 +65,7 @@ test "a square is approved just if its inspection passed" {
     give_zone(zone, red)
     _ = finish_area(red, 0, 0, 2, 1)
     _ = pass(zone)
-    _ = manager().post("/zones/{zone}/inspections", `{"passed":false,"redo":[{"x":1,"y":0}]}`)
+    _ = fail_inspection(zone, [(1, 0)])
     _ = finish_area(red, 1, 0, 1, 1)
 
     rule = "approval_matches_verdict"

@@ -1,14 +1,6 @@
-// The squares that are marked with # in a picture, whose rows are separated by spaces.
-fn drawn(picture: Str) -> Set<Square> {
-  var squares = Set<Square>()
-  for y, line in picture.words().list() {
-    for x, mark in line.bytes {
-      if mark == '#' { squares.add(Square { x, y }) }
-    }
-  }
+import ./pictures { ground_of }
 
-  squares
-}
+fn drawn(picture: Str) -> Set<Square> { Set.of(ground_of(picture).map(spot => spot.square)) }
 
 fn reached(picture: Str) -> Set<Square> {
   Set.of(patch_around(Square { x: 0, y: 0 }, drawn(picture)).squares)

@@ -1,15 +1,11 @@
 import keys
 import server/scenarios { Reply }
 import ./scenes {
-  finish_area, give_zone, hire_crew, lay_out, log, manager, pass, server_keys, split_columns,
-  with_server,
+  fail_inspection, finish_area, give_zone, hire_crew, ids_in, lay_out, log, manager, pass,
+  server_keys, split_columns, with_server,
 }
 
 with scenarios, Keys, keys.KeyChecks = server_keys()
-
-fn ids_in(page: Reply) -> List<Int> {
-  List.filled_by(page.int_at("items.size"), i => page.int_at("items.{i}.id"))
-}
 
 fn page_after(page: Reply, path: Str) -> Reply {
   manager().get("{path}&after={page.text_at("next")}")
@@ -31,7 +27,7 @@ test "the pages of each list have every row once, in order" {
     for name in ["E", "D", "C", "B"] { _ = hire_crew(name) }
     for _ in 0..5 {
       _ = log(manager(), 0, 0)
-      _ = manager().post("/zones/{zone}/inspections", `{"passed":false}`)
+      _ = fail_inspection(zone)
     }
 
     for list in ["/accounts", "/reports", "/inspections"] {

@@ -2,8 +2,8 @@ import keys
 import tasks
 import server/scenarios
 import ./scenes {
-  Crew, add_person, finish_area, give_zone, hire_crew, join, lay_out, log, manager, pass, refusal,
-  server_keys, split_columns, with_server,
+  Crew, add_person, fail_inspection, finish_area, give_zone, hire_crew, join, lay_out, log, manager,
+  pass, refusal, server_keys, split_columns, with_server,
 }
 
 with scenarios, Keys, keys.KeyChecks = server_keys()
@@ -86,18 +86,17 @@ test "a failure sends squares back, and stands for whichever zone has them" {
     (zone, red) = finished_strip()
     _ = pass(zone)
     path = "/zones/{zone}/inspections"
-    expect refusal(manager().post(path, `{"passed":false,"redo":[{"x":4,"y":0}]}`))
-      == "400 square_outside"
+    expect refusal(fail_inspection(zone, [(4, 0)])) == "400 square_outside"
     expect manager().post(path, `{"passed":true,"redo":[{"x":0,"y":0}]}`).status() == 400
     expect manager().post(path, `{"passed":false,"redo":[]}`).status() == 400
-    failure = manager().post(path, `{"passed":false,"redo":[{"x":3,"y":0}]}`).int_at("id")
+    failure = fail_inspection(zone, [(3, 0)]).int_at("id")
 
     (left, right) = split_columns(zone, 0, 2, 1)
     expect standing(left) == "approved [1]" and standing(right) == "in_progress [{failure}]"
     _ = finish_area(red, 3, 0, 1, 1)
     expect standing(right) == "finished [{failure}]"
 
-    _ = manager().post("/zones/{left}/inspections", `{"passed":false}`)
+    _ = fail_inspection(left)
     expect manager().get("/zones/{left}").int_at("finished") == 0
   })
 }

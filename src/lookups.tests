@@ -1,8 +1,8 @@
 import keys
 import server/scenarios
 import ./scenes {
-  area_json, crew_minutes, crew_of, give_zone, join, log, manager, red_site, server_keys,
-  with_server,
+  area_json, crew_minutes, crew_of, give_zone, join, log, manager, red_site, redraw_zones,
+  server_keys, with_server, zone_json,
 }
 
 with scenarios, Keys, keys.KeyChecks = server_keys()
@@ -11,9 +11,9 @@ test "a list picks out just its own rows, whether it's short or long" {
   count = each(short_list, short_list + 1)
   with_server(() => {
     (whole, red, blue, _) = red_site(count + 2, 1)
-    drawn =
-      List.filled_by(count + 2, x => `{"name":"Square","areas":[` + area_json(x, 0, 1, 1) + "]}")
-    _ = manager().post("/redraws", `{"replaces":[1],"zones":[` + drawn.join(",") + "]}")
+    _ = redraw_zones([whole], List.filled_by(count + 2, x => zone_json("Square", [
+      area_json(x, 0, 1, 1),
+    ])))
 
     // Blue has the square at each end, with its litter, and Red has all those between.
     for x in [0, count + 1] {

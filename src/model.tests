@@ -7,8 +7,9 @@ import server/scenarios { Reply, TestClient }
 import ./handover { Hazard }
 import ./plain_share { Place }
 import ./scenes {
-  Crew, add_person, area_json, assign_hazards, crew_minutes, end_shift, finish_area, hire_crew,
-  join, lay_out, log, manager, pass, pick, refusal, server_keys, share_zone, train, with_server,
+  Crew, add_person, area_json, assign_hazards, crew_minutes, end_shift, fail_inspection,
+  finish_area, hire_crew, ids_in, join, lay_out, log, manager, pass, pick, redraw_zones, refusal,
+  server_keys, share_zone, train, with_server, zone_json,
 }
 
 with scenarios, Keys, keys.KeyChecks = server_keys()
@@ -136,7 +137,7 @@ fn expect_gone(zone: Int) {
     manager().get("{path}/squares"),
     manager().get("/reports?zone_id={zone}"),
     manager().put("{path}/crew", `{"crew_id":null}`),
-    manager().post("{path}/inspections", `{"passed":false}`),
+    fail_inspection(zone),
     pass(zone),
     share_zone(zone, [1, 2]),
   ]
@@ -153,14 +154,8 @@ fn Model.redraw(edit self, edit rng: Rng) {
     Set.of(List.filled_by(1 + rng.below(3), _ => one_of(edit rng, @zone_crews.keys()))).keys()
   count = 1 + rng.below(2)
   parts = @cells.filter(cell => replaced.has(cell.zone)).group_by(_ => rng.below(count)).values()
-  drawn = parts.map(part => {
-    `{"name":"z","areas":[` + part.map(cell => area_json(cell.x, cell.y, 1, 1)).join(",") + "]}"
-  })
-
-  reply = manager().post(
-    "/redraws",
-    `{"replaces":` + json.encode(replaced) + `,"zones":[` + drawn.join(",") + "]}",
-  )
+  drawn = parts.map(part => zone_json("z", part.map(cell => area_json(cell.x, cell.y, 1, 1))))
+  reply = redraw_zones(replaced, drawn)
   if not parts.all(part => is_one_piece(part)) {
     expect reply.status() == 400
     return
@@ -176,7 +171,8 @@ fn Model.redraw(edit self, edit rng: Rng) {
   @zone_crews.retain((id, _) => not replaced.has(id))
   expect_gone(one_of(edit rng, replaced))
 
-  added = List.filled_by(parts.size, i => reply.int_at("zones.{i}.id"))
+  added = ids_in(reply, "zones")
+  expect added.size == parts.size
   for i, zone in added { @compare_zone(reply, "zones.{i}", zone) }
   lapsed = stood.filter(id => not @standing(added).has(id))
   expect reply.json_at("lapsed_inspections") == json.encode(lapsed)
@@ -256,13 +252,13 @@ fn Model.approve(edit self, zone: Int) {
 
 // Sends back one square of a zone, or else all of them.
 fn Model.send_back(edit self, zone: Int, only: Cell?) {
-  body = if only is some(cell) {
-    `{"passed":false,"redo":[` + json.object().put("x", cell.x).put("y", cell.y).finish() + "]}"
+  reply = if only is some(cell) {
+    fail_inspection(zone, [(cell.x, cell.y)])
   } else {
-    `{"passed":false}`
+    fail_inspection(zone)
   }
 
-  id = manager().post("/zones/{zone}/inspections", body).int_at("id")
+  id = reply.int_at("id")
   @verdicts[id] = false
   for edit cell in @cells {
     if cell.zone == zone and (only is none or only == some(cell)) {
@@ -315,8 +311,7 @@ fn Model.assign(edit self) {
 }
 
 fn open_hazards(has_crew: Bool) -> List<Int> {
-  listed = manager().get("/reports?kind=hazard&status=open&has_crew={has_crew}")
-  List.filled_by(listed.int_at("items.size"), i => listed.int_at("items.{i}.id"))
+  ids_in(manager().get("/reports?kind=hazard&status=open&has_crew={has_crew}"))
 }
 
 // A hazard that the new crew isn't trained for is left for `hand_out`, as if nobody had it.
@@ -505,8 +500,7 @@ fn Model.compare_reports(self) {
   }
 
   for zone in @zone_crews.keys() {
-    listed = manager().get("/reports?status=open&zone_id={zone}")
-    expect List.filled_by(listed.int_at("items.size"), i => listed.int_at("items.{i}.id"))
+    expect ids_in(manager().get("/reports?status=open&zone_id={zone}"))
       == @open.filter(item => @cells[item.cell].zone == zone).map(item => item.id)
   }
 

@@ -2,8 +2,8 @@ import keys
 import tasks
 import server/scenarios
 import ./scenes {
-  give_zone, hire_crew, join, lay_out, manager, refusal, server_keys, site_map, split_columns,
-  with_server,
+  give_zone, hire_crew, join, lay_out, manager, redraw_json, redraw_zones, refusal, server_keys,
+  site_map, split_columns, with_server, zone_json,
 }
 
 with scenarios, Keys, keys.KeyChecks = server_keys()
@@ -26,31 +26,26 @@ test "a border moves, and the zones that weren't named stay as they are" {
   with_server(() => {
     (a, others) = split_columns(lay_out(5, 1), 0, 1, 1)
     _ = split_columns(others, 1, 3, 1)
-    body =
-      `{"replaces":[2,4],"zones":[{"name":"B"},{"name":"A","areas":[{"x":0,"y":0},{"x":1,"y":0}]}]}`
-    reply = manager().post("/redraws", body)
+    reply =
+      redraw_zones([2, 4], [zone_json("B"), zone_json("A", [`{"x":0,"y":0}`, `{"x":1,"y":0}`])])
     expect reply.text_at("zones.0.name") == "B" and reply.int_at("zones.1.squares") == 2
     expect site_map() == "[[7,7,6,6,5]]" and manager().get("/zones/{a}").status() == 404
   })
-}
-
-fn try_redraw(replaces: Str, drawn: Str) -> Text {
-  refusal(manager().post("/redraws", "\{\"replaces\":[{replaces}],\"zones\":[{drawn}]}"))
 }
 
 test "a redraw that would break the map changes nothing" {
   with_server(() => {
     (_, others) = split_columns(lay_out(5, 1), 0, 1, 1)
     _ = split_columns(others, 1, 3, 1)
-    (middle, rest) = (`{"name":"A","areas":[{"x":2,"y":0}]}`, `{"name":"B"}`)
+    (middle, rest) = (zone_json("A", [`{"x":2,"y":0}`]), zone_json("B"))
 
-    expect try_redraw("4", middle) == "400 square_left_out"
-    expect try_redraw("4", "{middle},{middle}") == "400 square_drawn_twice"
-    expect try_redraw("5", middle) == "400 square_outside"
-    expect try_redraw("4", "{middle},{rest}") == "400 zone_in_pieces"
-    expect try_redraw("2,5", rest) == "400 zone_in_pieces"
-    expect try_redraw("4", "{rest},{rest}") == "400 zone_empty"
-    expect try_redraw("2,3", rest) == "409 no_such_zone"
+    expect refusal(redraw_zones([4], [middle])) == "400 square_left_out"
+    expect refusal(redraw_zones([4], [middle, middle])) == "400 square_drawn_twice"
+    expect refusal(redraw_zones([5], [middle])) == "400 square_outside"
+    expect refusal(redraw_zones([4], [middle, rest])) == "400 zone_in_pieces"
+    expect refusal(redraw_zones([2, 5], [rest])) == "400 zone_in_pieces"
+    expect refusal(redraw_zones([4], [rest, rest])) == "400 zone_empty"
+    expect refusal(redraw_zones([2, 3], [rest])) == "409 no_such_zone"
     expect join([]).status() == 400
     expect site_map() == "[[2,4,4,4,5]]"
   })
@@ -71,7 +66,7 @@ test "whatever fails, a redraw is made whole and once" {
   with_server(() => {
     _ = lay_out(2, 1)
     client = manager().with_header("idempotency-key", "k")
-    body = `{"replaces":[1],"zones":[{"name":"A","areas":[{"x":0,"y":0}]},{"name":"B"}]}`
+    body = redraw_json([1], [zone_json("A", [`{"x":0,"y":0}`]), zone_json("B")])
     _ = simulate(() => client.post("/redraws", body))
 
     reply = client.post("/redraws", body)

@@ -1,7 +1,10 @@
 // The limits on idempotency keys that README.md gives.
 import keys
 import server/scenarios { move_clock }
-import ./scenes { log, manager, refusal, server_keys, share_zone, three_zones, with_server }
+import ./scenes {
+  log, manager, middle, redraw_json, refusal, server_keys, share_zone, three_zones, west,
+  with_server, zone_json,
+}
 
 with scenarios, Keys, keys.KeyChecks = server_keys()
 
@@ -9,7 +12,7 @@ test "once a zone in its reply is replaced, a repeat gets already_done, and does
   with_server(() => {
     (red, blue, _) = three_zones()
     client = manager().with_header("idempotency-key", "k")
-    body = `{"replaces":[2,3],"zones":[{"name":"Joined"}]}`
+    body = redraw_json([west, middle], [zone_json("Joined")])
     first = client.post("/redraws", body)
     expect first.status() == 201 and first.int_at("zones.0.id") == 5
     repeat = client.post("/redraws", body)

@@ -40,6 +40,13 @@ pub fn hire_crew(name: Str, training: List<Hazard> = []) -> Crew {
 // The status and the code of a refusal, as in "409 name_taken".
 pub fn refusal(reply: Reply) -> Text { "{reply.status()} {reply.text_at("code")}" }
 
+// One field of each item in a reply's list.
+pub fn ints_in(reply: Reply, list: Str, field: Str) -> List<Int> {
+  List.filled_by(reply.int_at("{list}.size"), i => reply.int_at("{list}.{i}.{field}"))
+}
+
+pub fn ids_in(reply: Reply, list: Str = "items") -> List<Int> { ints_in(reply, list, "id") }
+
 // Returns the site's one zone.
 pub fn lay_out(width: Int, height: Int) -> Int {
   body = json.object().put("name", "Meadow").put("width", width).put("height", height).finish()
@@ -55,16 +62,33 @@ pub fn area_json(x: Int, y: Int, width: Int, height: Int) -> Text {
   json.object().put("x", x).put("y", y).put("width", width).put("height", height).finish()
 }
 
-// Splits some whole columns off a zone, and returns them and then the rest.
-pub fn split_columns(zone: Int, x: Int, width: Int, height: Int) -> (Int, Int) {
-  drawn = `[{"name":"Columns","areas":[` + area_json(x, 0, width, height) + `]},{"name":"Rest"}]`
-  reply = manager().post("/redraws", `{"replaces":` + "[{zone}]" + `,"zones":` + drawn + "}")
-  (reply.int_at("zones.0.id"), reply.int_at("zones.1.id"))
+// A zone of a redraw. With no areas, it takes the rest of the ground.
+pub fn zone_json(name: Str, areas: [Text] = []) -> Text {
+  if areas.is_empty() { return json.object().put("name", name).finish() }
+  `{"name":` + json.quote(name) + `,"areas":[` + areas.join(",") + "]}"
 }
 
-pub fn join(zones: [Int]) -> Reply {
-  manager().post("/redraws", `{"zones":[{"name":"Joined"}],"replaces":` + json.encode(zones) + "}")
+pub fn redraw_json(replaces: [Int], zones: [Text]) -> Text {
+  `{"replaces":` + json.encode(replaces) + `,"zones":[` + zones.join(",") + "]}"
 }
+
+pub fn redraw_zones(replaces: [Int], zones: [Text]) -> Reply {
+  manager().post("/redraws", redraw_json(replaces, zones))
+}
+
+// Makes a zone of each area, and returns their ids and then that of the rest.
+pub fn split_off(zone: Int, areas: [Text]) -> List<Int> {
+  drawn = areas.map(area => zone_json("Area", [area])) + [zone_json("Rest")]
+  ids_in(redraw_zones([zone], drawn), "zones")
+}
+
+// Splits some whole columns off a zone, and returns them and then the rest.
+pub fn split_columns(zone: Int, x: Int, width: Int, height: Int) -> (Int, Int) {
+  ids = split_off(zone, [area_json(x, 0, width, height)])
+  (ids[0], ids[1])
+}
+
+pub fn join(zones: [Int]) -> Reply { redraw_zones(zones, [zone_json("Joined")]) }
 
 pub fn site_map() -> Text { manager().get("/site").json_at("zone_ids") }
 
@@ -98,6 +122,13 @@ pub fn pass(zone: Int) -> Reply {
   manager().post("/zones/{zone}/inspections", `{"passed":true}`)
 }
 
+// Sends back the squares in `redo`, each an x and a y, or else the whole zone.
+pub fn fail_inspection(zone: Int, redo: [(Int, Int)] = []) -> Reply {
+  squares = redo.map(((x, y)) => json.object().put("x", x).put("y", y).finish())
+  only = if redo.is_empty() { "" } else { `,"redo":[` + squares.join(",") + "]" }
+  manager().post("/zones/{zone}/inspections", `{"passed":false` + only + "}")
+}
+
 // Returns the site's one zone, which is Red's, and the crews Red, Blue and Green. None is trained.
 pub fn red_site(width: Int, height: Int) -> (Int, Crew, Crew, Crew) {
   (zone, red) = (lay_out(width, height), hire_crew("Red"))
@@ -112,22 +143,17 @@ pub const east = 4
 // Lays out three zones of two columns each, and returns Red, Blue and Green. Red has West and East,
 // and Green has Middle. Red and Blue are trained for gas.
 pub fn three_zones() -> (Crew, Crew, Crew) {
-  _ = lay_out(6, 2)
-  drawn = [("West", 0), ("Middle", 2), ("East", 4)].map(((name, x)) => {
-    `{"name":` + json.quote(name) + `,"areas":[` + area_json(x, 0, 2, 2) + "]}"
-  })
-
-  _ = manager().post("/redraws", `{"replaces":[1],"zones":[` + drawn.join(",") + "]}")
+  drawn = [("West", 0), ("Middle", 2), ("East", 4)].map(((name, x)) => zone_json(name, [
+    area_json(x, 0, 2, 2),
+  ]))
+  _ = redraw_zones([lay_out(6, 2)], drawn)
   (red, blue, green) = (hire_crew("Red", [:gas]), hire_crew("Blue", [:gas]), hire_crew("Green"))
   for zone in [east, west] { give_zone(zone, red) }
   give_zone(middle, green)
   (red, blue, green)
 }
 
-pub fn crew_minutes() -> List<Int> {
-  crews = manager().get("/crews")
-  List.filled_by(crews.int_at("items.size"), i => crews.int_at("items.{i}.minutes_left"))
-}
+pub fn crew_minutes() -> List<Int> { ints_in(manager().get("/crews"), "items", "minutes_left") }
 
 pub fn crew_of(report: Int) -> Int? {
   json.decode<Int?>(manager().get("/reports/{report}").json_at("crew_id"))

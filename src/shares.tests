@@ -3,8 +3,8 @@ import tasks
 import server/scenarios { Reply }
 import ./scenes {
   area_json, crew_minutes, crew_of, finish_area, give_zone, hire_crew, join, log, manager, pass,
-  pick, red_site, refusal, server_keys, share_json, share_zone, site_map, split_columns, train,
-  with_server,
+  pick, red_site, refusal, server_keys, share_json, share_zone, site_map, split_columns, split_off,
+  train, with_server,
 }
 
 with scenarios, Keys, keys.KeyChecks = server_keys()
@@ -15,13 +15,6 @@ fn parts_in(reply: Reply) -> List<(Text, Int, Int)> {
     bounds = ["x", "y", "width", "height"].map(name => reply.json_at("parts.{i}.bounds.{name}"))
     (bounds.join(","), reply.int_at("parts.{i}.squares"), reply.int_at("parts.{i}.minutes_left"))
   })
-}
-
-// Makes a zone of each area, and returns their ids and then that of the rest.
-fn split_off(zone: Int, areas: [Text]) -> List<Int> {
-  drawn = areas.map(area => `{"name":"Area","areas":[` + area + "]},").join("") + `{"name":"Rest"}`
-  reply = manager().post("/redraws", "\{\"replaces\":[{zone}],\"zones\":[{drawn}]}")
-  List.filled_by(areas.size + 1, i => reply.int_at("zones.{i}.id"))
 }
 
 test "a dirty corner makes a small part, as its preview showed" {

@@ -4,8 +4,8 @@ import tasks
 import server/scenarios { Reply }
 import ./scenes {
   Crew, add_person, assign_hazards, crew_minutes, crew_of, east, end_shift, finish_area, give_zone,
-  join, log, manager, middle, pass, pick, red_site, refusal, server_keys, three_zones, train, west,
-  with_server,
+  ints_in, join, log, manager, middle, pass, pick, red_site, refusal, server_keys, three_zones,
+  train, west, with_server,
 }
 
 with scenarios, Keys, keys.KeyChecks = server_keys()
@@ -17,10 +17,7 @@ fn passed(reply: Reply) -> (List<Int>, List<Int>) {
   (ids[0], ids[1])
 }
 
-fn zone_crews() -> List<Int> {
-  zones = manager().get("/zones")
-  List.filled_by(zones.int_at("items.size"), i => zones.int_at("items.{i}.crew_id"))
-}
+fn zone_crews() -> List<Int> { ints_in(manager().get("/zones"), "items", "crew_id") }
 
 test "the new crew gets the leaving crew's zones and reports" {
   with_server(() => {
