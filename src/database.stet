@@ -1,4 +1,5 @@
-// The tables. Their constraints and rules hold for any route, and database.tests tries them.
+// The tables. Their constraints and rules hold for any route. database.tests and triggers.tests
+// try them.
 import server/db
 import server/db_rules
 import server/idempotency_sql

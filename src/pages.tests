@@ -1,3 +1,4 @@
+// The lists that come in pages.
 import keys
 import server/scenarios { Reply }
 import ./scenes {
