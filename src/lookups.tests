@@ -11,9 +11,8 @@ test "a list picks out just its own rows, whether it's short or long" {
   count = each(short_list, short_list + 1)
   with_server(() => {
     (whole, red, blue, _) = red_site(count + 2, 1)
-    _ = redraw_zones([whole], List.filled_by(count + 2, x => zone_json("Square", [
-      area_json(x, 0, 1, 1),
-    ])))
+    drawn = List.filled_by(count + 2, x => zone_json("Square", [area_json(x, 0, 1, 1)]))
+    _ = redraw_zones([whole], drawn)
 
     // Blue has the square at each end, with its litter, and Red has all those between.
     for x in [0, count + 1] {

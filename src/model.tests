@@ -115,11 +115,12 @@ fn is_one_piece(cells: [Cell]) -> Bool {
   reached.size == cells.size
 }
 
+// Squares covered count first, and then squares finished. If both tie, the older crew stays best.
 fn Model.crew_for(self, cells: [Cell]) -> Int? {
-  var best: Int? = none, best_score = 0
+  var best: Int? = none, best_score = (0, 0)
   for crew in @crews {
     covered = cells.count(cell => @zone_crews[cell.zone] == some(crew.id))
-    score = covered * 100 + cells.count(cell => cell.finisher == some(crew.id))
+    score = (covered, cells.count(cell => cell.finisher == some(crew.id)))
     if covered > 0 and score > best_score {
       best = crew.id
       best_score = score
@@ -181,8 +182,8 @@ fn Model.redraw(edit self, edit rng: Rng) {
 // What a reply should say about one part, apart from its id.
 fn Model.compare_part(self, reply: Reply, path: Str, crew: Int, part: [Place]) {
   cells = part.map(at => @cells[at.y * width + at.x])
-  columns = [0, 1, 2].filter(x => part.any(at => at.x == x))
-  rows = [0, 1].filter(y => part.any(at => at.y == y))
+  columns = Set.of(part.map(at => at.x)).keys().sorted()
+  rows = Set.of(part.map(at => at.y)).keys().sorted()
   expect reply.json_at("{path}.bounds") == area_json(columns[0], rows[0], columns.size, rows.size)
   expect reply.int_at("{path}.crew_id") == crew and reply.int_at("{path}.squares") == part.size
   expect reply.int_at("{path}.minutes_left") == minutes_of(cells, @items_on(cells))
@@ -365,36 +366,63 @@ fn Model.dismiss(edit self, index: Int) {
   @closed[id] = none
 }
 
+// A move's weight is how often it's played, compared with the others.
+table Move      | weight: Int {
+  redraw        | 5
+  give_zone     | 3
+  take_zone     | 1
+  train         | 1
+  log_litter    | 1
+  log_hazard    | 2
+  hand_pick     | 2
+  undo_picks    | 1
+  clear         | 1
+  dismiss       | 1
+  finish        | 1
+  pass_all      | 1
+  fail_square   | 1
+  fail_zone     | 1
+  assign        | 2
+  share         | 3
+  hand_over     | 3
+  complete_zone | 3
+}
+
+fn random_move(edit rng: Rng) -> Move {
+  one_of(edit rng, Move.all.flat_map(move => List.filled(move.weight, move)))
+}
+
 fn Model.step(edit self, edit rng: Rng) {
   (crew, at) = (one_of(edit rng, @crews), rng.below(@cells.size))
   (cell, hazard) = (@cells[at], one_of(edit rng, [Hazard.gas, :sharps]))
   minutes = one_of(edit rng, [some(1), 5, 12, 600, none])
   @declined.clear()
-  match rng.below(33) {
-    0..=4 => @redraw(edit rng)
-    5..=7 => @give(cell.zone, crew.id)
-    8 => @give(cell.zone, none)
-    9 => {
+  match random_move(edit rng) {
+    :redraw => @redraw(edit rng)
+    :give_zone => @give(cell.zone, crew.id)
+    :take_zone => @give(cell.zone, none)
+    :train => {
       hazards = [Hazard.gas, :sharps].filter(_ => rng.below(3) > 0)
       expect train(crew, hazards).status() == 200
       @training[crew.id] = hazards
     }
-    10 => @report(crew, at, none, minutes)
-    11 | 12 => @report(crew, at, hazard, minutes)
-    13 | 14 => if not @open.is_empty() { @hand_pick(rng.below(@open.size), crew.id) }
-    15 => for i in 0..@open.size { @hand_pick(i, none) }
-    16 => @clear(crew)
-    17 => if not @open.is_empty() { @dismiss(rng.below(@open.size)) }
-    18 => for i in 0..@cells.size { @finish(crew, i) }
-    19 => for zone in @zone_crews.keys() { @approve(zone) }
-    20 => @send_back(cell.zone, cell)
-    21 => @send_back(cell.zone, none)
-    22 | 23 => @assign()
-    24..=26 => @share(edit rng, cell.zone)
-    27..=29 => @end_shift(crew, one_of(edit rng, @crews))
+    :log_litter => @report(crew, at, none, minutes)
+    :log_hazard => @report(crew, at, hazard, minutes)
+    :hand_pick => if not @open.is_empty() { @hand_pick(rng.below(@open.size), crew.id) }
+    :undo_picks => for i in 0..@open.size { @hand_pick(i, none) }
+    :clear => @clear(crew)
+    :dismiss => if not @open.is_empty() { @dismiss(rng.below(@open.size)) }
+    :finish => for i in 0..@cells.size { @finish(crew, i) }
+    :pass_all => for zone in @zone_crews.keys() { @approve(zone) }
+    :fail_square => @send_back(cell.zone, cell)
+    :fail_zone => @send_back(cell.zone, none)
+    :assign => @assign()
+    :share => @share(edit rng, cell.zone)
+    :hand_over => @end_shift(crew, one_of(edit rng, @crews))
 
     // By chance alone, few zones would get as far as approval.
-    else => if @crews.find_where(each => some(each.id) == @zone_crews[cell.zone]) is some(i) {
+    :complete_zone => if @crews.find_where(each => some(each.id) == @zone_crews[cell.zone])
+        is some(i) {
       own_crew = @crews[i]
       @clear(own_crew)
       for other in 0..@cells.size { @finish(own_crew, other) }

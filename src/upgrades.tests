@@ -20,10 +20,14 @@ const morning: Sql = """
   insert into report (x, y, kind, note, crew_id) values (2, 0, 'litter', '', 1)
   """
 
+// The first release had the migrations up to "create_inspection". New ones go at the end of the
+// list, so this count never changes.
+const steps_in_first_release = 11
+
 fn with_first_release(inserts: [Sql], autostart: Bool, scene: fn()) {
   test_db.run(
     main.main,
-    database.Migrations.steps[..11],
+    database.Migrations.steps[..steps_in_first_release],
     autostart: autostart,
     inserts: inserts,
     scene,
