@@ -1,7 +1,7 @@
 import keys
 import tasks
 import server/scenarios
-import ./scenes { hire_crew, manager, refusal, server_keys, with_server }
+import ./scenes { hire_crew, manager, refusal, server_keys, share_zone, three_zones, with_server }
 
 with scenarios, Keys, keys.KeyChecks = server_keys()
 
@@ -27,6 +27,14 @@ test "a crew's name is taken however it's typed" {
   })
 }
 
+test "names that differ by Turkish case or an invisible character are both accepted" {
+  with_server(() => {
+    for name in [`Işık`, `IŞIK`, `Işık\u200b`] {
+      expect manager().post("/crews", `{"name":"` + name + `"}`).status() == 201
+    }
+  })
+}
+
 test "a manager replaces a crew's training" {
   with_server(() => {
     red = hire_crew("Red", [:sharps, :gas, :gas])
@@ -45,5 +53,20 @@ test "of two crews that are added at once with one name, only one is saved" {
     bodies = [`{"name":"Red"}`, `{"name":"red "}`]
     expect tasks.map_index(2, i => manager().post("/crews", bodies[i]).status()).sorted()
       == [201, 409]
+  })
+}
+
+test "the path is looked up before the body's crew, and a filter's crew isn't looked up" {
+  with_server(() => {
+    (red, _, _) = three_zones()
+    for body in [`{"crew_id":98}`, `{"crew_id":99}`] {
+      reply = manager().post("/crews/99/handover", body)
+      expect reply.status() == 404 and not reply.body.contains(`"code"`)
+    }
+
+    expect refusal(manager().put("/zones/99/crew", `{"crew_id":99}`)) == "404 no_such_zone"
+    expect refusal(share_zone(99, [red.id, 99])) == "404 no_such_zone"
+    listed = manager().get("/reports?crew_id=99")
+    expect listed.status() == 200 and listed.json_at("items") == "[]"
   })
 }

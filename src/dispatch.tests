@@ -2,8 +2,8 @@ import keys
 import tasks
 import server/scenarios { Reply }
 import ./scenes {
-  Crew, crew_of, give_zone, hire_crew, join, lay_out, log, manager, pick, refusal, server_keys,
-  split_columns, train, with_server,
+  crew_of, give_zone, hire_crew, join, lay_out, log, manager, pick, refusal, server_keys,
+  split_columns, three_zones, train, with_server,
 }
 
 with scenarios, Keys, keys.KeyChecks = server_keys()
@@ -87,5 +87,21 @@ test "a crew that loses its training just as it's handed hazards doesn't keep th
     }))
 
     expect manager().get("/reports?has_crew=false").int_at("items.size") == 2
+  })
+}
+
+test "a pick is refused for its report before its crew, and then changes nothing" {
+  with_server(() => {
+    (red, blue, _) = three_zones()
+    (litter, gas) = (log(red.lead, 0, 0).int_at("id"), log(red.lead, 0, 0, :gas).int_at("id"))
+    expect refusal(pick(litter, 99)) == "409 not_a_hazard"
+    expect refusal(pick(gas, 99)) == "400 no_such_crew"
+    unnamed = manager().put("/reports/{gas}/crew", `{}`)
+    expect unnamed.status() == 400 and unnamed.text_at("field") == "crew_id"
+    expect crew_of(gas) == red.id
+
+    _ = manager().post("/reports/{gas}/dismiss", "")
+    expect refusal(pick(gas, blue.id)) == "409 report_closed"
+    expect pick(99, blue.id).status() == 404
   })
 }

@@ -2,8 +2,8 @@ import keys
 import tasks
 import server/scenarios
 import ./scenes {
-  Crew, add_person, fail_inspection, finish_area, give_zone, hire_crew, join, lay_out, log, manager,
-  pass, refusal, server_keys, split_columns, with_server,
+  Crew, add_person, fail_inspection, finish_area, give_zone, hire_crew, ids_in, join, lay_out, log,
+  manager, middle, pass, refusal, server_keys, split_columns, three_zones, west, with_server,
 }
 
 with scenarios, Keys, keys.KeyChecks = server_keys()
@@ -98,6 +98,47 @@ test "a failure sends squares back, and stands for whichever zone has them" {
 
     _ = fail_inspection(left)
     expect manager().get("/zones/{left}").int_at("finished") == 0
+  })
+}
+
+test "an inspection outlives its zone, and can lapse for one half while it stands for the other" {
+  with_server(() => {
+    (red, _, green) = three_zones()
+    ivy = add_person("ivy", "inspector")
+    _ = finish_area(red, 0, 0, 2, 2)
+    _ = ivy.post("/zones/{west}/inspections", `{"passed":true,"note":"Spotless"}`)
+    expect split_columns(west, 0, 1, 2) == (5, 6)
+
+    joined = join([6, middle])
+    expect ids_in(joined, "zones") == [7] and joined.int_at("zones.0.crew_id") == green.id
+    expect joined.text_at("zones.0.state") == "in_progress"
+      and joined.int_at("zones.0.approved") == 2
+    expect joined.json_at("lapsed_inspections") == "[1]"
+
+    listed = manager().get("/inspections")
+    expect listed.int_at("items.0.zone_id") == west
+      and listed.text_at("items.0.zone_name") == "West"
+    expect listed.int_at("items.0.inspector_id") == 5
+      and listed.text_at("items.0.note") == "Spotless"
+    expect listed.json_at("items.0.stands_for") == "[5]"
+  })
+}
+
+test "failures for different squares both stand, until the zone passes" {
+  with_server(() => {
+    (_, _, green) = three_zones()
+    _ = fail_inspection(middle, [(2, 0)])
+    expect finish_area(green, 2, 0, 1, 1).status() == 204
+    _ = fail_inspection(middle, [(3, 0)])
+    litter = log(green.lead, 2, 0).int_at("id")
+    zone = manager().get("/zones/{middle}")
+    expect zone.json_at("inspections") == "[1,2]"
+    expect zone.int_at("finished") == 0 and zone.int_at("minutes_left") == 30
+
+    _ = green.lead.post("/reports/{litter}/clear", "")
+    _ = finish_area(green, 2, 0, 2, 2)
+    _ = pass(middle)
+    expect standing(middle) == "approved [3]"
   })
 }
 

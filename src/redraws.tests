@@ -2,8 +2,8 @@ import keys
 import tasks
 import server/scenarios
 import ./scenes {
-  give_zone, hire_crew, join, lay_out, manager, redraw_json, redraw_zones, refusal, server_keys,
-  site_map, split_columns, with_server, zone_json,
+  give_zone, hire_crew, ids_in, join, lay_out, manager, redraw_json, redraw_zones, refusal,
+  server_keys, site_map, split_columns, three_zones, west, with_server, zone_json,
 }
 
 with scenarios, Keys, keys.KeyChecks = server_keys()
@@ -30,6 +30,17 @@ test "a border moves, and the zones that weren't named stay as they are" {
       redraw_zones([2, 4], [zone_json("B"), zone_json("A", [`{"x":0,"y":0}`, `{"x":1,"y":0}`])])
     expect reply.text_at("zones.0.name") == "B" and reply.int_at("zones.1.squares") == 2
     expect site_map() == "[[7,7,6,6,5]]" and manager().get("/zones/{a}").status() == 404
+  })
+}
+
+test "a zone that's named twice is replaced once" {
+  with_server(() => {
+    (red, _, _) = three_zones()
+    reply = redraw_zones([west, west], [`{"name":"Stage","areas":null}`])
+    expect reply.status() == 201 and ids_in(reply, "zones") == [5]
+    expect reply.int_at("zones.0.crew_id") == red.id
+    expect reply.int_at("zones.0.squares") == 4 and reply.int_at("zones.0.minutes_left") == 20
+    expect site_map() == "[[5,5,3,3,4,4],[5,5,3,3,4,4]]"
   })
 }
 

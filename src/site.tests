@@ -1,7 +1,9 @@
 import keys
 import tasks
 import server/scenarios
-import ./scenes { add_person, manager, refusal, server_keys, with_server }
+import ./scenes {
+  add_person, assign_hazards, end_shift, hire_crew, log, manager, refusal, server_keys, with_server,
+}
 
 with scenarios, Keys, keys.KeyChecks = server_keys()
 
@@ -30,5 +32,21 @@ test "when two managers lay out the site at once, only one does" {
     statuses = tasks.map_index(2, _ => manager().post("/site", meadow).status())
     expect statuses.sorted() == [201, 409]
     expect manager().get("/zones").int_at("items.size") == 1
+  })
+}
+
+test "before there's a site, the lists are empty, and there's nothing to assign or hand over" {
+  with_server(() => {
+    (red, blue) = (hire_crew("Red", [:gas]), hire_crew("Blue", [:gas]))
+    for path in ["/zones", "/reports", "/inspections"] {
+      listed = manager().get(path)
+      expect listed.status() == 200 and listed.json_at("items") == "[]"
+    }
+
+    assigned = assign_hazards(manager())
+    expect assigned.status() == 200 and assigned.body == `{"assigned":[],"waiting":[]}`
+    handed = end_shift(red, blue)
+    expect handed.status() == 200 and handed.body == `{"zone_ids":[],"report_ids":[],"waiting":[]}`
+    expect refusal(log(manager(), 0, 0)) == "400 square_outside"
   })
 }
