@@ -1,6 +1,6 @@
 // Chooses crews for the hazards that are waiting for one.
 import sql { Row }
-import ./handover { Hazard, Training }
+import ./hazards { Hazard, Training }
 
 pub data Waiting { id: Int, hazard: Hazard, minutes: Int }
 pub Waiting is Row

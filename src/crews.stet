@@ -9,7 +9,7 @@ import server/row
 import server/row_ids { Id }
 import ./access { Crews, Manager, Turn, Viewer }
 import ./dispatch
-import ./handover { Hazard }
+import ./hazards { Hazard }
 import ./inputs { Name, Paging }
 import ./routes
 import ./workload

@@ -1,9 +1,10 @@
-// Applies handover.stet's rule to the saved reports. Call this after any change to a zone's crew,
-// to the zones themselves or to a crew's training.
+// Applies the rule in holders.stet to the saved reports. Call this after any change to a zone's
+// crew, to the zones themselves or to a crew's training.
 import sql { Row }
 import server/db { Tx }
 import ./access { Turn }
-import ./handover { Hazard, Holder, Training }
+import ./hazards { Hazard, Training }
+import ./holders { Holder }
 import ./lookups
 import ./reports
 import ./zones
@@ -34,7 +35,7 @@ pub fn review_hazards(edit tx: Tx, turn: Turn) {
 pub data HandedOver { passed: List<Int> = [], waiting: List<Int> = [] }
 
 // Takes every open report from a crew that has given up its zones.
-pub fn pass_reports(edit tx: Tx, turn: Turn, leaving: Int, successor: Int) -> HandedOver {
+pub fn hand_over_reports(edit tx: Tx, turn: Turn, leaving: Int, successor: Int) -> HandedOver {
   var handed = HandedOver {}
   for holder, ids in review(edit tx, turn, open_reports().where("crew_id = {leaving}"), successor) {
     if holder.crew_id == some(successor) { handed.passed.extend(ids) }
@@ -60,9 +61,9 @@ fn review(
   for report in open {
     zone_crew = zone_crews[report.zone_id]
     next = if successor is some(crew) {
-      handover.take_over(report.hazard, report.holder, crew, zone_crew, training)
+      holders.choose_in_handover(report.hazard, report.holder, crew, zone_crew, training)
     } else {
-      handover.hand_over(report.hazard, report.holder, zone_crew, training)
+      holders.choose(report.hazard, report.holder, zone_crew, training)
     }
 
     if next != report.holder { moves.get_or_insert(next, []).push(report.id) }

@@ -8,7 +8,7 @@ import ./scenes {
 
 with scenarios, Keys, keys.KeyChecks = server_keys()
 
-test "a join hands over the litter, and only the hazards that the new crew is trained for" {
+test "a joined zone's crew gets the litter, and only the hazards that it's trained for" {
   with_server(() => {
     (red, blue) = (hire_crew("Red", [:gas, :sharps]), hire_crew("Blue", [:gas]))
     (small, large) = split_columns(lay_out(3, 1), 0, 1, 1)
@@ -22,7 +22,7 @@ test "a join hands over the litter, and only the hazards that the new crew is tr
   })
 }
 
-test "a zone's new crew takes over the reports that it can" {
+test "a zone's new crew gets the reports that it can deal with" {
   with_server(() => {
     (zone, red, blue) = (lay_out(1, 1), hire_crew("Red", [:gas]), hire_crew("Blue"))
     (litter, gas) = (log(red.lead, 0, 0).int_at("id"), log(red.lead, 0, 0, :gas).int_at("id"))

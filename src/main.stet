@@ -10,17 +10,17 @@ import server/db { Db, Tx }
 import server/http
 import ./access { Role }
 import ./accounts
+import ./assigning
 import ./crews
 import ./database
 import ./finishing
-import ./hazards
+import ./handovers
 import ./health
 import ./inspections
 import ./progress
 import ./redraws
 import ./reports
 import ./shares
-import ./shifts
 import ./site
 import ./zones
 
@@ -41,13 +41,13 @@ claim before access.take_turn(_) inside db.change {
 fn add_routes(edit router: http.Router<Text>) {
   accounts.add_routes(edit router)
   crews.add_routes(edit router)
-  shifts.add_routes(edit router)
+  handovers.add_routes(edit router)
   site.add_routes(edit router)
   zones.add_routes(edit router)
   redraws.add_routes(edit router)
   shares.add_routes(edit router)
   reports.add_routes(edit router)
-  hazards.add_routes(edit router)
+  assigning.add_routes(edit router)
   finishing.add_routes(edit router)
   inspections.add_routes(edit router)
   progress.add_routes(edit router)

@@ -3,7 +3,7 @@ import server/access_test { Customer }
 import server/request_search
 import server/scenarios
 import ./scenes {
-  add_person, assign_hazards, end_shift, finish_area, give_zone, hire_crew, lay_out, log, manager,
+  add_person, assign_hazards, finish_area, give_zone, hand_over, hire_crew, lay_out, log, manager,
   pass, pick, server_keys, share_zone, split_columns, train, with_server,
 }
 
@@ -25,7 +25,7 @@ fn set_up_people(name: Str) -> Customer {
   (pair, _) = split_columns(manager().get("/site").int_at("zone_ids.0.7"), x, 2, 1)
   _ = share_zone(pair, [crew.id, untrained.id], preview: true)
   zone = share_zone(pair, [crew.id, untrained.id]).int_at("parts.0.zone_id")
-  _ = end_shift(crew, untrained)
+  _ = hand_over(crew, untrained)
   give_zone(zone, crew)
   _ = train(crew, [:gas, :sharps])
   _ = finish_area(crew, x, 0, 1, 1)

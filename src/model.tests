@@ -4,13 +4,13 @@ import json
 import keys
 import random { Rng }
 import server/scenarios { Reply, TestClient }
-import ./handover { Hazard }
 import ./plain_share { Place }
 import ./scenes {
-  Crew, add_person, area_json, assign_hazards, crew_minutes, end_shift, fail_inspection,
-  finish_area, hire_crew, ids_in, join, lay_out, log, manager, pass, pick, redraw_zones, refusal,
+  Crew, add_person, area_json, assign_hazards, crew_minutes, fail_inspection, finish_area,
+  hand_over, hire_crew, ids_in, join, lay_out, log, manager, pass, pick, redraw_zones, refusal,
   server_keys, share_zone, train, with_server, zone_json,
 }
+import ./hazards { Hazard }
 
 with scenarios, Keys, keys.KeyChecks = server_keys()
 
@@ -91,7 +91,7 @@ fn Model.is_trained(self, crew: Int?, hazard: Hazard) -> Bool {
   crew is some(id) and @training.get(id) is some(hazards) and hazards.has(hazard)
 }
 
-fn Model.hand_out(edit self) {
+fn Model.review_reports(edit self) {
   for i in 0..@open.size {
     var item = @open[i]
     zone_crew = @zone_crews[@cells[item.cell].zone]
@@ -315,10 +315,10 @@ fn open_hazards(has_crew: Bool) -> List<Int> {
   ids_in(manager().get("/reports?kind=hazard&status=open&has_crew={has_crew}"))
 }
 
-// A hazard that the new crew isn't trained for is left for `hand_out`, as if nobody had it.
-fn Model.end_shift(edit self, leaving: Crew, successor: Crew) {
+// A hazard that the new crew isn't trained for is left for `review_reports`, as if nobody had it.
+fn Model.hand_over(edit self, leaving: Crew, successor: Crew) {
   had_crew = open_hazards(has_crew: true)
-  reply = end_shift(leaving, successor)
+  reply = hand_over(leaving, successor)
   if leaving.id == successor.id {
     expect reply.status() == 400
     return
@@ -418,7 +418,7 @@ fn Model.step(edit self, edit rng: Rng) {
     :fail_zone => @send_back(cell.zone, none)
     :assign => @assign()
     :share => @share(edit rng, cell.zone)
-    :hand_over => @end_shift(crew, one_of(edit rng, @crews))
+    :hand_over => @hand_over(crew, one_of(edit rng, @crews))
 
     // By chance alone, few zones would get as far as approval.
     :complete_zone => if @crews.find_where(each => some(each.id) == @zone_crews[cell.zone])
@@ -430,7 +430,7 @@ fn Model.step(edit self, edit rng: Rng) {
     }
   }
 
-  @hand_out()
+  @review_reports()
 }
 
 // The counts that a zone and the progress have in common.

@@ -4,7 +4,7 @@ import sql { Row }
 import server/db { Tx }
 import server/http
 import ./access { Viewer }
-import ./handover { Hazard }
+import ./hazards { Hazard }
 import ./plots { State }
 import ./reports
 import ./routes

@@ -5,8 +5,8 @@ import server/db { Schema }
 import server/scenarios { Reply, TestClient, as_user }
 import server/test_db
 import ./database
-import ./handover { Hazard }
 import ./main
+import ./hazards { Hazard }
 
 const admin_token: Str = "the first manager's token for tests"
 
@@ -161,7 +161,7 @@ pub fn crew_of(report: Int) -> Int? {
 
 pub fn assign_hazards(client: TestClient) -> Reply { client.post("/hazards/assign", "") }
 
-pub fn end_shift(leaving: Crew, successor: Crew) -> Reply {
+pub fn hand_over(leaving: Crew, successor: Crew) -> Reply {
   body = json.object().put("crew_id", successor.id).finish()
   manager().post("/crews/{leaving.id}/handover", body)
 }

@@ -2,7 +2,7 @@ import keys
 import tasks
 import server/scenarios
 import ./scenes {
-  add_person, assign_hazards, end_shift, hire_crew, log, manager, refusal, server_keys, with_server,
+  add_person, assign_hazards, hand_over, hire_crew, log, manager, refusal, server_keys, with_server,
 }
 
 with scenarios, Keys, keys.KeyChecks = server_keys()
@@ -45,7 +45,7 @@ test "before there's a site, the lists are empty, and there's nothing to assign 
 
     assigned = assign_hazards(manager())
     expect assigned.status() == 200 and assigned.body == `{"assigned":[],"waiting":[]}`
-    handed = end_shift(red, blue)
+    handed = hand_over(red, blue)
     expect handed.status() == 200 and handed.body == `{"zone_ids":[],"report_ids":[],"waiting":[]}`
     expect refusal(log(manager(), 0, 0)) == "400 square_outside"
   })

@@ -66,7 +66,8 @@ pub fn add(edit tx: Tx, turn: Turn, new: [NewZone]) -> List<Int> {
   ids
 }
 
-// Like `add`, for zones that cover the ground of the old ones. It hands their reports over too.
+// Like `add`, for zones that cover the ground of the old ones. It reviews who has their reports
+// too.
 pub fn replace(edit tx: Tx, turn: Turn, old_ids: [Int], new: [NewZone]) -> List<Int> {
   ids = add(edit tx, turn, new)
   lookups.with_indexes(edit tx, same => {

@@ -126,7 +126,7 @@ def sharing():
     assert max(minutes[-20:]) - min(minutes[-20:]) <= 10
 
 
-def shifts():
+def handovers():
     def hand_over(what, leaving, successor):
         return timed(what, "POST", f"/crews/{leaving}/handover", {"crew_id": successor})
 
@@ -151,4 +151,4 @@ def shifts():
 with serving(2):
     morning()
     sharing()
-    shifts()
+    handovers()

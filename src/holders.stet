@@ -1,21 +1,13 @@
-// Decides which crew handles a report.
-import json { Json }
+// The rule for who has a report. dispatch.stet applies it to those that are saved.
 import sql { Row }
-
-// Each of these takes its own training. Litter takes none.
-pub type Hazard = sharps | biological | chemical | gas | electrical | structural | unidentified
-pub Hazard is Json
-pub Hazard is Row
-
-// Each pair is a crew and a hazard that it's trained for.
-pub type Training = Set<(Int, Hazard)>
+import ./hazards { Hazard, Training }
 
 // Who has a report, and whether a manager chose them.
 pub data Holder { crew_id: Int? = none, is_hand_picked: Bool = false }
 pub Holder is Row
 
 // Returns who should have a report that `holder` has now. Its `hazard` is none if it's litter.
-pub fn hand_over(hazard: Hazard?, holder: Holder, zone_crew: Int?, training: Training) -> Holder {
+pub fn choose(hazard: Hazard?, holder: Holder, zone_crew: Int?, training: Training) -> Holder {
   // A hazard never goes to a crew that lacks the training for it, or stays with one.
   claim if hazard is some(kind) and result.crew_id is some(crew) { training.has((crew, kind)) }
 
@@ -48,9 +40,9 @@ pub fn hand_over(hazard: Hazard?, holder: Holder, zone_crew: Int?, training: Tra
   if can_keep { holder } else { Holder {} }
 }
 
-// Returns who should have a report once `successor` has taken over from the crew that has it.
+// Returns who should have a report once the crew that has it hands over to `successor`.
 // `zone_crew` is the one that has its zone afterward.
-pub fn take_over(
+pub fn choose_in_handover(
   hazard: Hazard?,
   holder: Holder,
   successor: Int,
@@ -80,7 +72,7 @@ pub fn take_over(
 
   claim if hazard is none { result == Holder { crew_id: zone_crew } }
 
-  hand_over(hazard, Holder { ..holder, crew_id: successor }, zone_crew, training)
+  choose(hazard, Holder { ..holder, crew_id: successor }, zone_crew, training)
 }
 
 fn is_trained(crew_id: Int?, hazard: Hazard, training: Training) -> Bool {
@@ -89,6 +81,6 @@ fn is_trained(crew_id: Int?, hazard: Hazard, training: Training) -> Bool {
 
 // So a report that nothing has happened to stays put when it's looked at again.
 pub proof fn settles_at_once(hazard: Hazard?, holder: Holder, zone_crew: Int?, training: Training) {
-  claim hand_over(hazard, hand_over(hazard, holder, zone_crew, training), zone_crew, training)
-    == hand_over(hazard, holder, zone_crew, training)
+  claim choose(hazard, choose(hazard, holder, zone_crew, training), zone_crew, training)
+    == choose(hazard, holder, zone_crew, training)
 }

@@ -3,7 +3,7 @@ import keys
 import tasks
 import server/scenarios { Reply }
 import ./scenes {
-  Crew, add_person, assign_hazards, crew_minutes, crew_of, east, end_shift, finish_area, give_zone,
+  Crew, add_person, assign_hazards, crew_minutes, crew_of, east, finish_area, give_zone, hand_over,
   ints_in, join, log, manager, middle, pass, pick, red_site, refusal, server_keys, three_zones,
   train, west, with_server,
 }
@@ -25,7 +25,7 @@ test "the new crew gets the leaving crew's zones and reports" {
     _ = log(red.lead, 0, 0, minutes: 30)
     _ = log(red.lead, 5, 1, :gas, 20)
     _ = log(red.lead, 2, 0, minutes: 10)
-    expect passed(end_shift(red, blue)) == ([west, east], [1, 2])
+    expect passed(hand_over(red, blue)) == ([west, east], [1, 2])
     expect crew_minutes() == [0, 90, 30]
 
     progress = manager().get("/progress")
@@ -48,7 +48,7 @@ test "reports in another crew's zone pass too, and only a pick stays a pick" {
     give_zone(middle, green)
     expect crew_of(1) == red.id and crew_of(2) == red.id
 
-    expect passed(end_shift(red, blue)) == ([west, east], [1, 2])
+    expect passed(hand_over(red, blue)) == ([west, east], [1, 2])
     expect crew_minutes() == [0, 60, 20] and zone_crews() == [blue.id, green.id, blue.id]
     _ = train(green, [:gas])
     expect crew_of(1) == blue.id and crew_of(2) == green.id
@@ -62,7 +62,7 @@ test "work that's done keeps its approval, and the leaving crew keeps the credit
     inspection = pass(west).int_at("id")
     _ = log(red.lead, 4, 0)
     _ = red.lead.post("/reports/1/clear", "")
-    expect passed(end_shift(red, blue)) == ([west, east], [])
+    expect passed(hand_over(red, blue)) == ([west, east], [])
 
     zone = manager().get("/zones/{west}")
     expect zone.text_at("name") == "West" and zone.int_at("crew_id") == blue.id
@@ -79,7 +79,7 @@ test "a hazard that nobody had goes to its zone's new crew, and isn't listed" {
     (red, blue, _) = three_zones()
     _ = train(blue, [:gas, :sharps])
     expect log(red.lead, 0, 0, :sharps).json_at("crew_id") == "null"
-    expect passed(end_shift(red, blue)) == ([west, east], [])
+    expect passed(hand_over(red, blue)) == ([west, east], [])
     expect crew_of(1) == blue.id and crew_minutes() == [0, 50, 20]
   })
 }
@@ -91,7 +91,7 @@ test "a third crew only keeps a hazard in those zones if it was picked, and neit
     for x in [2, 3] { _ = log(red.lead, x, 0, :sharps) }
     _ = pick(1, green.id)
     give_zone(middle, red)
-    expect passed(end_shift(red, blue)) == ([west, middle, east], [])
+    expect passed(hand_over(red, blue)) == ([west, middle, east], [])
     expect crew_of(1) == green.id and crew_of(2) == blue.id
   })
 }
@@ -104,7 +104,7 @@ test "a hazard that the new crew isn't trained for goes to its zone's crew, or w
     for id in [2, 3] { _ = pick(id, red.id) }
     litter = log(red.lead, 0, 0).int_at("id")
 
-    expect passed(end_shift(red, green)) == ([west, east], [litter])
+    expect passed(hand_over(red, green)) == ([west, east], [litter])
     expect [1, 2, 3].map(id => crew_of(id)) == [none, none, some(blue.id)]
     expect crew_minutes() == [0, 30, 50]
     expect manager().get("/progress").int_at("hazards_without_crew") == 2
@@ -132,7 +132,7 @@ fn five_reports() -> (Crew, Crew, Crew) {
 test "the reply lists the leaving crew's hazards that are left with nobody" {
   with_server(() => {
     (red, blue, green) = five_reports()
-    expect end_shift(red, green).body == `{"zone_ids":[2,4],"report_ids":[3],"waiting":[1,4]}`
+    expect hand_over(red, green).body == `{"zone_ids":[2,4],"report_ids":[3],"waiting":[1,4]}`
     expect crew_of(5) == blue.id
     expect manager().get("/progress").int_at("hazards_without_crew") == 3
   })
@@ -141,7 +141,7 @@ test "the reply lists the leaving crew's hazards that are left with nobody" {
 test "a hazard that was already waiting isn't listed" {
   with_server(() => {
     (red, blue, _) = five_reports()
-    expect end_shift(red, blue).body == `{"zone_ids":[2,4],"report_ids":[1,3,4,5],"waiting":[]}`
+    expect hand_over(red, blue).body == `{"zone_ids":[2,4],"report_ids":[1,3,4,5],"waiting":[]}`
     expect crew_of(2) is none
   })
 }
@@ -149,7 +149,7 @@ test "a hazard that was already waiting isn't listed" {
 test "a crew that has left can be assigned hazards, until its training is cleared" {
   with_server(() => {
     (red, blue, _) = three_zones()
-    _ = end_shift(red, blue)
+    _ = hand_over(red, blue)
     gas = log(red.lead, 2, 0, :gas).int_at("id")
     expect assign_hazards(manager()).status() == 200 and crew_of(gas) == red.id
 
@@ -161,7 +161,7 @@ test "a crew that has left can be assigned hazards, until its training is cleare
 test "there may be nothing to hand over, and a repeat gets the first reply" {
   with_server(() => {
     (red, blue, green) = three_zones()
-    expect end_shift(blue, red).body == `{"zone_ids":[],"report_ids":[],"waiting":[]}`
+    expect hand_over(blue, red).body == `{"zone_ids":[],"report_ids":[],"waiting":[]}`
 
     client = manager().with_header("idempotency-key", "k")
     (path, body) = ("/crews/{red.id}/handover", json.object().put("crew_id", blue.id).finish())
@@ -214,8 +214,8 @@ test "of two handovers at once, one gets it all, including a hazard that's logge
     (zone, red, blue, green) = red_site(1, 1)
     for crew in [red, blue, green] { _ = train(crew, [:gas]) }
     replies = simulate(only: [], () => tasks.map_index(3, i => match i {
-      0 => end_shift(red, blue)
-      1 => end_shift(red, green)
+      0 => hand_over(red, blue)
+      1 => hand_over(red, green)
       else => log(red.lead, 0, 0, :gas)
     }))
 
@@ -231,7 +231,7 @@ test "if two crews hand over to each other at once, one ends up with all the wor
     for crew in [red, blue] { _ = train(crew, [:gas]) }
     _ = pick(log(red.lead, 0, 0, :gas).int_at("id"), blue.id)
     replies = simulate(only: [], () => tasks.map_index(2, i => {
-      if i == 0 { end_shift(red, blue) } else { end_shift(blue, red) }
+      if i == 0 { hand_over(red, blue) } else { hand_over(blue, red) }
     }))
 
     expect replies.all(reply => reply.status() == 200)

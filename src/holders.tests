@@ -4,7 +4,7 @@ fn courses() -> Training {
 }
 
 fn next_holder(hazard: Hazard?, holder: Holder, zone_crew: Int?) -> Holder {
-  hand_over(hazard, holder, zone_crew, courses())
+  choose(hazard, holder, zone_crew, courses())
 }
 
 fn nobody() -> Holder { Holder {} }
@@ -23,11 +23,16 @@ test next_holder {
   :gas, picked(3), 3       => nobody()
 }
 
-fn holder_after_shift(hazard: Hazard?, holder: Holder, successor: Int, zone_crew: Int?) -> Holder {
-  take_over(hazard, holder, successor, zone_crew, courses())
+fn holder_after_handover(
+  hazard: Hazard?,
+  holder: Holder,
+  successor: Int,
+  zone_crew: Int?,
+) -> Holder {
+  choose_in_handover(hazard, holder, successor, zone_crew, courses())
 }
 
-test holder_after_shift {
+test holder_after_handover {
   none, with_crew(1), 3, 3    => with_crew(3)
   :gas, with_crew(1), 2, 2    => with_crew(2)
   :gas, with_crew(1), 2, 3    => with_crew(2)

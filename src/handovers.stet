@@ -27,7 +27,7 @@ fn hand_over_work(_: Manager, edit tx: Tx, id: Int, successor: Successor) -> Out
   zone_ids = tx.execute_all<Int>(
     "update {turn.zones()} set crew_id = {successor.crew_id} where crew_id = {id} returning id"
   )
-  handed = dispatch.pass_reports(edit tx, turn, id, successor.crew_id)
+  handed = dispatch.hand_over_reports(edit tx, turn, id, successor.crew_id)
 
   // This adds nothing to `waiting`, since another crew only loses a hazard to one that's trained.
   dispatch.review_zones(edit tx, turn, zone_ids)
