@@ -10,15 +10,15 @@ pub fn choose_crew(covered_by: [Int?], finished_by: [Int?]) -> Int? {
   // No crew covered more of it.
   claim if result is some(chosen) {
     every other: Int {
-      squares_of(other, covered_by) <= squares_of(chosen, covered_by)
+      count_squares(other, covered_by) <= count_squares(chosen, covered_by)
     }
   }
 
   // Of the crews that covered as much, none finished more, and none that finished as much is older.
   claim if result is some(chosen) {
     every other: Int {
-      if squares_of(other, covered_by) == squares_of(chosen, covered_by) {
-        (squares_of(other, finished_by), chosen) <= (squares_of(chosen, finished_by), other)
+      if count_squares(other, covered_by) == count_squares(chosen, covered_by) {
+        (count_squares(other, finished_by), chosen) <= (count_squares(chosen, finished_by), other)
       }
     }
   }
@@ -27,12 +27,12 @@ pub fn choose_crew(covered_by: [Int?], finished_by: [Int?]) -> Int? {
   covered.keys().min_by(crew => (-covered[crew], -(finished.get(crew) else 0), crew))
 }
 
-pub spec fn squares_of(crew: Int, squares: [Int?]) -> Int {
+pub spec fn count_squares(crew: Int, squares: [Int?]) -> Int {
   squares.count(each => each == some(crew))
 }
 
 fn tally(squares: [Int?]) -> Map<Int, Int> {
-  claim every crew: Int { (result.get(crew) else 0) == squares_of(crew, squares) }
+  claim every crew: Int { (result.get(crew) else 0) == count_squares(crew, squares) }
   claim every crew: Int { result.has(crew) == squares.has(some(crew)) }
   claim result.is_empty() == squares.all(square => square is none)
 

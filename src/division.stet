@@ -93,15 +93,15 @@ pub fn divide(ground: Set<Square>, outlines: [Outline]) -> List<Patch> {
     }
   }
 
-  shares = share_out(ground, outlines)
+  by_zone = squares_by_zone(ground, outlines)
   var patches = List<Patch>()
-  for zone, share in shares {
+  for zone, drawn in by_zone {
     invariant patches.size == zone
     invariant every earlier, patch in patches {
-      every square: Square { patch.squares.has(square) == shares[earlier].has(square) }
+      every square: Square { patch.squares.has(square) == by_zone[earlier].has(square) }
     }
 
-    patches.push(as_patch(zone, share))
+    patches.push(as_patch(zone, drawn))
   }
 
   patches
@@ -130,19 +130,19 @@ pub proof fn sound_redraw_is_accepted(ground: Set<Square>, outlines: [Outline], 
   prove every flaw: Flaw { not has_flaw(flaw, ground, outlines) } by { cases flaw }
 }
 
-fn share_out(ground: Set<Square>, outlines: [Outline]) -> List<Set<Square>> {
+fn squares_by_zone(ground: Set<Square>, outlines: [Outline]) -> List<Set<Square>> {
   claim if fails flaw { has_flaw(flaw, ground, outlines) }
   claim if succeeds { result.size == outlines.size }
   claim if succeeds {
     every square: Square {
-      result.count(share => share.has(square)) == if ground.has(square) { 1 } else { 0 }
+      result.count(drawn => drawn.has(square)) == if ground.has(square) { 1 } else { 0 }
     }
   }
 
   claim if succeeds {
-    every zone, share in result {
+    every zone, drawn in result {
       every square: Square {
-        share.has(square) == is_drawn_in(zone, square, ground, outlines)
+        drawn.has(square) == is_drawn_in(zone, square, ground, outlines)
       }
     }
   }
@@ -151,12 +151,12 @@ fn share_out(ground: Set<Square>, outlines: [Outline]) -> List<Set<Square>> {
     every square: Square { times_drawn(outlines, square) <= 1 }
   }
 
-  var free = copy ground, shares = List<Set<Square>>()
+  var free = copy ground, by_zone = List<Set<Square>>()
   for at, outline in outlines {
-    invariant shares.size == at
-    invariant every zone, share in shares {
+    invariant by_zone.size == at
+    invariant every zone, drawn in by_zone {
       every square: Square {
-        share.has(square) == (outlines[zone].times_drawn(square) > 0)
+        drawn.has(square) == (outlines[zone].times_drawn(square) > 0)
       }
     }
 
@@ -170,22 +170,22 @@ fn share_out(ground: Set<Square>, outlines: [Outline]) -> List<Set<Square>> {
     }
 
     invariant every square: Square {
-      shares.count(share => share.has(square))
+      by_zone.count(drawn => drawn.has(square))
         == if ground.has(square) and not free.has(square) { 1 } else { 0 }
     }
 
-    shares.push(match outline {
+    by_zone.push(match outline {
       :areas(areas) => take_areas(edit free, ground, areas)
       :rest => Set<Square>()
     })
   }
 
-  if free.is_empty() { return shares }
+  if free.is_empty() { return by_zone }
 
   // If two zones ask for the rest, the second is left empty.
   taker = outlines.find_where(outline => outline is :rest) else fail Flaw.left_out(free.key_at(0))
-  shares[taker].add_all(free)
-  shares
+  by_zone[taker].add_all(free)
+  by_zone
 }
 
 // This stops at the first square that isn't free, so the ground's size limits its work, however
@@ -240,30 +240,30 @@ fn take_areas(edit free: Set<Square>, ground: Set<Square>, areas: [Area]) -> Set
   taken
 }
 
-fn as_patch(zone: Int, share: Set<Square>) -> Patch {
+fn as_patch(zone: Int, drawn: Set<Square>) -> Patch {
   claim if fails flaw {
     match flaw {
-      :empty(named) => named == zone and share.is_empty()
-      :in_pieces(named, square) => named == zone and share.has(square) and every patch: Patch {
-        any other: Square { patch.squares.has(other) != share.has(other) }
+      :empty(named) => named == zone and drawn.is_empty()
+      :in_pieces(named, square) => named == zone and drawn.has(square) and every patch: Patch {
+        any other: Square { patch.squares.has(other) != drawn.has(other) }
       }
       else => false
     }
   }
 
   claim if succeeds {
-    every square: Square { result.squares.has(square) == share.has(square) }
+    every square: Square { result.squares.has(square) == drawn.has(square) }
   }
 
-  if share.is_empty() { fail Flaw.empty(zone) }
-  patch = grid.patch_around(share.key_at(0), share)
+  if drawn.is_empty() { fail Flaw.empty(zone) }
+  patch = grid.patch_around(drawn.key_at(0), drawn)
   reached = Set.of(patch.squares)
-  for square in share {
+  for square in drawn {
     if not reached.has(square) {
       prove every whole: Patch {
-        if every other: Square { whole.squares.has(other) == share.has(other) } { false }
+        if every other: Square { whole.squares.has(other) == drawn.has(other) } { false }
       } by {
-        grid.patch_is_on_one_side(whole, share.keys(), patch.squares)
+        grid.patch_is_on_one_side(whole, drawn.keys(), patch.squares)
       }
 
       fail Flaw.in_pieces(zone, square)
