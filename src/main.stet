@@ -9,18 +9,18 @@ import server/config
 import server/db { Db, Tx }
 import server/http
 import ./access { Role }
-import ./accounts
-import ./assigning
+import ./api/accounts
+import ./api/assignment
+import ./api/finishing
+import ./api/handovers
+import ./api/health
+import ./api/inspections
+import ./api/progress
+import ./api/redraws
+import ./api/shares
 import ./crews
 import ./database
-import ./finishing
-import ./handovers
-import ./health
-import ./inspections
-import ./progress
-import ./redraws
 import ./reports
-import ./shares
 import ./site
 import ./zones
 
@@ -47,7 +47,7 @@ fn add_routes(edit router: http.Router<Text>) {
   redraws.add_routes(edit router)
   shares.add_routes(edit router)
   reports.add_routes(edit router)
-  assigning.add_routes(edit router)
+  assignment.add_routes(edit router)
   finishing.add_routes(edit router)
   inspections.add_routes(edit router)
   progress.add_routes(edit router)

@@ -3,13 +3,13 @@ import json { Json }
 import sql { Row }
 import server/db { Tx }
 import server/http
-import ./access { Viewer }
-import ./hazards { Hazard }
-import ./plots { State }
-import ./reports
-import ./routes
-import ./site
-import ./zones
+import ../access { Viewer }
+import ../hazards { Hazard }
+import ../plots { State }
+import ../reports
+import ../routes
+import ../site
+import ../zones
 
 pub fn add_routes(edit router: http.Router<Text>) {
   routes.query(edit router, "GET /progress", show_progress)

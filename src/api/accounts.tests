@@ -1,6 +1,6 @@
 import keys
 import server/scenarios { anonymous }
-import ./scenes { hire_crew, add_person, manager, refusal, server_keys, with_server }
+import ../scenes { hire_crew, add_person, manager, refusal, server_keys, with_server }
 
 with scenarios, Keys, keys.KeyChecks = server_keys()
 

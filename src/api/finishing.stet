@@ -2,11 +2,11 @@
 import error
 import server/db { Tx }
 import server/http
-import ./access { Lead, Reports, Squares }
-import ./grid { Area, Square }
-import ./plots { Plot }
-import ./routes
-import ./zones
+import ../access { Lead, Reports, Squares }
+import ../grid { Area, Square }
+import ../plots { Plot }
+import ../routes
+import ../zones
 
 pub fn add_routes(edit router: http.Router<Text>) {
   routes.change(edit router, "POST /squares/finish", finish)

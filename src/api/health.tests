@@ -5,9 +5,9 @@ import server/scenarios {
   anonymous, becomes_true, consistently, set_peer, silence_connections, wait,
 }
 import server/test_db
-import ./database
-import ./main
-import ./scenes { lay_out, log, manager, server_keys, with_server }
+import ../database
+import ../main
+import ../scenes { lay_out, log, manager, server_keys, with_server }
 
 with scenarios, Keys, keys.KeyChecks = server_keys()
 

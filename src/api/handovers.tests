@@ -2,7 +2,7 @@ import json
 import keys
 import tasks
 import server/scenarios { Reply }
-import ./scenes {
+import ../scenes {
   Crew, add_person, assign_hazards, crew_minutes, crew_of, east, finish_area, give_zone, hand_over,
   ints_in, join, log, manager, middle, pass, pick, red_site, refusal, server_keys, three_zones,
   train, west, with_server,

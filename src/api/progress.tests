@@ -1,7 +1,7 @@
 import keys
 import tasks
 import server/scenarios
-import ./scenes {
+import ../scenes {
   add_person, finish_area, give_zone, hire_crew, join, lay_out, log, pass, pick, server_keys,
   split_columns, with_server,
 }

@@ -7,11 +7,11 @@ import server/db { Page, Tx }
 import server/http { Created }
 import server/row
 import server/row_ids { Id }
-import ./access { Inspections, Inspector, Turn, Viewer }
-import ./grid { Square }
-import ./inputs { Note, Paging }
-import ./routes
-import ./zones
+import ../access { Inspections, Inspector, Turn, Viewer }
+import ../grid { Square }
+import ../inputs { Note, Paging }
+import ../routes
+import ../zones
 
 pub fn add_routes(edit router: http.Router<Text>) {
   routes.query(edit router, "GET /inspections", list_inspections)

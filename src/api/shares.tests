@@ -1,7 +1,7 @@
 import keys
 import tasks
 import server/scenarios { Reply }
-import ./scenes {
+import ../scenes {
   area_json, crew_minutes, crew_of, finish_area, give_zone, hire_crew, join, log, manager, pass,
   pick, red_site, refusal, server_keys, share_json, share_zone, site_map, split_columns, split_off,
   train, with_server,

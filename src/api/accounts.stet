@@ -6,10 +6,10 @@ import server/auth
 import server/db { Page, Tx }
 import server/http { Created }
 import server/row
-import ./access { Manager, Role }
-import ./crews
-import ./inputs { Name, Paging }
-import ./routes
+import ../access { Manager, Role }
+import ../crews
+import ../inputs { Name, Paging }
+import ../routes
 
 pub fn add_routes(edit router: http.Router<Text>) {
   routes.read(edit router, "GET /accounts", list_accounts)

@@ -4,13 +4,13 @@ import error
 import json { Json }
 import server/db { Tx }
 import server/http { Created }
-import ./access { Manager }
-import ./coverage
-import ./division { Flaw, Outline }
-import ./grid { Area }
-import ./inputs { Name }
-import ./routes
-import ./zones { NewZone, Zone }
+import ../access { Manager }
+import ../coverage
+import ../division { Flaw, Outline }
+import ../grid { Area }
+import ../inputs { Name }
+import ../routes
+import ../zones { NewZone, Zone }
 
 pub fn add_routes(edit router: http.Router<Text>) {
   // This leaves room to make each square of the largest site a zone.

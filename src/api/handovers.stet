@@ -3,10 +3,10 @@ import error
 import json { Json }
 import server/db { Tx }
 import server/http
-import ./access { Manager }
-import ./crews
-import ./dispatch
-import ./routes
+import ../access { Manager }
+import ../crews
+import ../dispatch
+import ../routes
 
 pub fn add_routes(edit router: http.Router<Text>) {
   routes.change(edit router, "POST /crews/:id/handover", hand_over_work)

@@ -2,12 +2,12 @@
 import json { Json }
 import server/db { Tx }
 import server/http
-import ./access { Manager }
-import ./assignment { Waiting }
-import ./dispatch
-import ./holders { Holder }
-import ./routes
-import ./workload
+import ../access { Manager }
+import ../assignment { Waiting }
+import ../dispatch
+import ../holders { Holder }
+import ../routes
+import ../workload
 
 pub fn add_routes(edit router: http.Router<Text>) {
   routes.change(edit router, "POST /hazards/assign", assign)

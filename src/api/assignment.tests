@@ -1,7 +1,7 @@
 import keys
 import tasks
 import server/scenarios
-import ./scenes {
+import ../scenes {
   assign_hazards, crew_minutes, crew_of, give_zone, log, manager, pick, red_site, server_keys,
   split_columns, train, with_server,
 }

@@ -5,15 +5,15 @@ import json { Json }
 import server/db { Tx }
 import server/http { Created }
 import server/row_ids { Id }
-import ./access { Manager, Zones }
-import ./crews
-import ./cutting
-import ./grid { Area, Square }
-import ./inputs { Name }
-import ./routes
-import ./strips { Spot }
-import ./workload
-import ./zones { NewZone }
+import ../access { Manager, Zones }
+import ../crews
+import ../cutting
+import ../grid { Area, Square }
+import ../inputs { Name }
+import ../routes
+import ../strips { Spot }
+import ../workload
+import ../zones { NewZone }
 
 pub fn add_routes(edit router: http.Router<Text>) {
   routes.change(edit router, "POST /zones/:id/share", share)

@@ -1,7 +1,7 @@
 import keys
 import tasks
 import server/scenarios
-import ./scenes {
+import ../scenes {
   give_zone, hire_crew, ids_in, join, lay_out, manager, redraw_json, redraw_zones, refusal,
   server_keys, site_map, split_columns, three_zones, west, with_server, zone_json,
 }

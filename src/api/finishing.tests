@@ -1,7 +1,7 @@
 import keys
 import tasks
 import server/scenarios
-import ./scenes {
+import ../scenes {
   finish_area, give_zone, hire_crew, join, lay_out, log, manager, refusal, server_keys,
   split_columns, with_server,
 }

@@ -1,7 +1,7 @@
 import keys
 import tasks
 import server/scenarios
-import ./scenes {
+import ../scenes {
   Crew, add_person, fail_inspection, finish_area, give_zone, hire_crew, ids_in, join, lay_out, log,
   manager, middle, pass, refusal, server_keys, split_columns, three_zones, west, with_server,
 }
