@@ -17,12 +17,12 @@ import ./api/health
 import ./api/inspections
 import ./api/progress
 import ./api/redraws
+import ./api/reports
 import ./api/shares
+import ./api/zones
 import ./crews
 import ./database
-import ./reports
 import ./site
-import ./zones
 
 // A route that takes a turn reads nothing about the cleanup before that, so it can't save a
 // decision that rests on what another request has since changed. One that takes no turn may read

@@ -1,37 +1,16 @@
-// The routes for litter piles and hazards. A report belongs to a square, and its zone is never
+// Litter piles and hazards, as they're saved. A report belongs to a square, and its zone is never
 // stored, so it's in the right one after any redraw.
-import error
 import json { Json }
 import sql { Row }
-import server/db { Page, Tx }
-import server/http { Created }
-import server/row
 import server/row_ids { Id }
-import ./access { Lead, Manager, Reports, Turn, Viewer, Worker }
-import ./crews
-import ./dispatch
-import ./grid { Coordinate, Square }
+import ./access { Reports }
 import ./hazards { Hazard }
-import ./holders { Holder }
-import ./inputs { Note, Paging }
-import ./routes
-import ./site
-import ./zones
-
-pub fn add_routes(edit router: http.Router<Text>) {
-  routes.query(edit router, "GET /reports", list_reports)
-  routes.query(edit router, "GET /reports/:id", show_report)
-  routes.change(edit router, "POST /reports", log_report)
-  routes.change(edit router, "PUT /reports/:id/crew", pick_crew)
-  routes.change(edit router, "POST /reports/:id/clear", clear_report)
-  routes.change(edit router, "POST /reports/:id/dismiss", dismiss_report)
-}
 
 pub type Kind = litter | hazard
-Kind is Row
+pub Kind is Row
 
 pub type Status = open | cleared | dismissed
-Status is Row
+pub Status is Row
 
 // `crew_id` is who has an open report, and `cleared_by` is the crew that dealt with it.
 pub data Report is Row {
@@ -50,12 +29,12 @@ pub data Report is Row {
   reported_at: Moment,
 }
 
-Report is Json {
+pub Report is Json {
   writes_null = true
   skip is_hand_picked
 }
 
-Report is row_ids.Searchable
+pub Report is row_ids.Searchable
 
 // Use this in place of a join with the squares. Postgres takes a zone that's newer than its
 // statistics to be tiny, so in a join it may search the whole zone for each report.
@@ -65,128 +44,4 @@ pub fn with_zones() -> sql.Rows<Report> {
       (select zone_id from {access.squares()} where square.x = report.x and square.y = report.y) as zone_id
     from {access.reports()}
     """
-}
-
-fn find(edit tx: Tx, id: Int) -> Report { error.found(tx.find<Report>(with_zones(), id)) }
-
-fn show_report(_: Viewer, edit tx: Tx, id: Int) -> Report { find(edit tx, id) }
-
-data Filter is http.Query {
-  zone_id: Int?,
-  crew_id: Int?,
-  kind: Kind?,
-  status: Status?,
-  has_crew: Bool?,
-}
-
-fn list_reports(_: Viewer, edit tx: Tx, filter: Filter, paging: Paging) -> Page<Report> {
-  var rows = with_zones()
-  if filter.zone_id is some(id) {
-    _ = zones.find(edit tx, id)  // An empty list would make a zone that's gone look clean.
-    rows = rows.where("zone_id = {id}")
-  }
-
-  if filter.crew_id is some(id) { rows = rows.where("crew_id = {id}") }
-  if filter.kind is some(kind) { rows = rows.where("kind = {kind}") }
-  if filter.status is some(status) { rows = rows.where("status = {status}") }
-  if filter.has_crew is some(has_crew) { rows = rows.where("(crew_id is not null) = {has_crew}") }
-  tx.page<Report>(rows, "id", paging.page())
-}
-
-type Minutes = Int where 1 <= it <= 600
-
-data NewReport is Json {
-  x: Coordinate,
-  y: Coordinate,
-  kind: Kind,
-  hazard: Hazard?,
-  note: Note = "",
-  minutes: Minutes = 10,
-}
-
-// A lead may log what they see in any zone.
-fn log_report(_: Worker, edit tx: Tx, new: NewReport) -> Created<Report> {
-  error.check(
-    (new.kind == :hazard) == (new.hazard is not none),
-    "A hazard says which it is, and litter doesn't.",
-  )
-
-  turn = access.take_turn(edit tx)
-  plot = site.plot_at(edit tx, Square { x: new.x, y: new.y })
-    else fail error.bad_request("Square {new.x},{new.y} isn't on the site.", code: "square_outside")
-
-  zone = zones.find(edit tx, plot.zone_id)
-  holder = holders.choose(new.hazard, Holder {}, zone.crew_id, dispatch.load_training(edit tx))
-  id = row.required(tx.execute_one<Int>("""
-    insert into {turn.reports()} (x, y, kind, hazard, note, minutes, crew_id)
-    values ({new.x}, {new.y}, {new.kind}, {new.hazard}, {new.note}, {new.minutes}, {holder.crew_id})
-    returning id
-    """))
-
-  // The square isn't clean after all, so an inspection that passed it no longer counts there.
-  tx.execute("""
-    update {turn.squares()}
-    set finished_by = null, is_approved = false, inspection_id = case when not is_approved then inspection_id end
-    where x = {new.x} and y = {new.y}
-    """)
-  Created(find(edit tx, id))
-}
-
-// A null undoes a pick, so the hazard is handed out as if it had just been logged. If there's no
-// pick to undo, it stays where it is.
-fn pick_crew(_: Manager, edit tx: Tx, id: Int, choice: crews.Choice) -> Report {
-  turn = access.take_turn(edit tx)
-  report = find_open(edit tx, id)
-  hazard = report.hazard
-    else fail error.conflict("Litter always goes to its zone's crew.", code: "not_a_hazard")
-
-  crew_id = choice.checked(edit tx)
-  if crew_id is none and not report.is_hand_picked { return report }
-
-  wanted = Holder { crew_id, is_hand_picked: crew_id is not none }
-  zone = zones.find(edit tx, report.zone_id)
-  holder = holders.choose(hazard, wanted, zone.crew_id, dispatch.load_training(edit tx))
-  if wanted.is_hand_picked and holder != wanted {
-    fail error.conflict(
-      "That crew lacks the training for {hazard} hazards.",
-      code: "crew_untrained",
-    )
-  }
-
-  dispatch.save_holder(edit tx, turn, [id], holder)
-  find(edit tx, id)
-}
-
-fn clear_report(lead: Lead, edit tx: Tx, id: Int) -> Report {
-  turn = access.take_turn(edit tx)
-  if find_open(edit tx, id).crew_id != some(lead.crew_id) {
-    fail error.forbidden("Your crew doesn't have this report.", code: "not_yours")
-  }
-
-  close(edit tx, turn, id, :cleared, lead.crew_id)
-}
-
-// For a report that was logged by mistake, or twice.
-fn dismiss_report(_: Manager, edit tx: Tx, id: Int) -> Report {
-  turn = access.take_turn(edit tx)
-  _ = find_open(edit tx, id)
-  close(edit tx, turn, id, :dismissed, none)
-}
-
-fn find_open(edit tx: Tx, id: Int) -> Report {
-  report = find(edit tx, id)
-  if report.status != :open {
-    fail error.conflict("This report has been {report.status}.", code: "report_closed")
-  }
-
-  report
-}
-
-fn close(edit tx: Tx, turn: Turn, id: Int, status: Status, cleared_by: Int?) -> Report {
-  tx.must_change("""
-    update {turn.reports()}
-    set status = {status}, cleared_by = {cleared_by}, crew_id = null, is_hand_picked = false
-    where id = {id}
-    """)
-  find(edit tx, id)
 }

@@ -1,25 +1,14 @@
-// The routes for zones. A zone never changes its shape: a redraw replaces it with new ones.
+// Loads and saves zones. A zone never changes its shape: a redraw replaces it with new ones.
 import error
 import json { Json }
 import sql { Row }
 import server/db { Tx }
-import server/http
 import server/row_ids { Id }
-import ./access { Manager, Turn, Viewer, Zones }
-import ./crews
-import ./dispatch
+import ./access { Turn, Zones }
 import ./grid { Patch, Square }
 import ./lookups
 import ./plots { Plot, State }
-import ./routes
 import ./workload { Workload }
-
-pub fn add_routes(edit router: http.Router<Text>) {
-  routes.query(edit router, "GET /zones", list_zones)
-  routes.query(edit router, "GET /zones/:id", show_zone)
-  routes.query(edit router, "GET /zones/:id/squares", list_squares)
-  routes.change(edit router, "PUT /zones/:id/crew", set_crew)
-}
 
 pub data ZoneRow is Row { id: Id<Zones>, name: Text, crew_id: Int? }
 
@@ -66,15 +55,14 @@ pub fn add(edit tx: Tx, turn: Turn, new: [NewZone]) -> List<Int> {
   ids
 }
 
-// Like `add`, for zones that cover the ground of the old ones. It reviews who has their reports
-// too.
+// Like `add`, for zones that cover the ground of the old ones. Follow it with
+// `dispatch.review_zones`, since their reports may belong with other crews now.
 pub fn replace(edit tx: Tx, turn: Turn, old_ids: [Int], new: [NewZone]) -> List<Int> {
   ids = add(edit tx, turn, new)
   lookups.with_indexes(edit tx, same => {
     same.execute("delete from {turn.zones()} where id {lookups.among(old_ids)}")
   })
 
-  dispatch.review_zones(edit tx, turn, ids)
   ids
 }
 
@@ -128,26 +116,4 @@ pub fn load_several(edit tx: Tx, ids: [Int]) -> List<Zone> {
 pub fn load_all(edit tx: Tx) -> List<Zone> {
   ids = tx.all<Int>("select id from {access.zones()}")
   load_several(edit tx, ids)
-}
-
-// These lists have no pages, since the grid limits them, and half of a map is of little use.
-data All<T> { items: List<T> }
-All<T: Json> is Json
-
-fn list_zones(_: Viewer, edit tx: Tx) -> All<Zone> { All { items: load_all(edit tx) } }
-
-fn show_zone(_: Viewer, edit tx: Tx, id: Int) -> Zone { load(edit tx, id) }
-
-fn list_squares(_: Viewer, edit tx: Tx, id: Int) -> All<Plot> {
-  _ = find(edit tx, id)
-  All { items: plots_in(edit tx, [id]) }
-}
-
-fn set_crew(_: Manager, edit tx: Tx, id: Int, choice: crews.Choice) -> Zone {
-  turn = access.take_turn(edit tx)
-  _ = find(edit tx, id)
-  crew_id = choice.checked(edit tx)
-  tx.must_change("update {turn.zones()} set crew_id = {crew_id} where id = {id}")
-  dispatch.review_zones(edit tx, turn, [id])
-  load(edit tx, id)
 }

@@ -6,6 +6,7 @@ import server/db { Tx }
 import server/http { Created }
 import ../access { Manager }
 import ../coverage
+import ../dispatch
 import ../division { Flaw, Outline }
 import ../grid { Area }
 import ../inputs { Name }
@@ -56,6 +57,7 @@ fn redraw(_: Manager, edit tx: Tx, wanted: Redraw) -> Created<Redrawn> {
   })
 
   ids = zones.replace(edit tx, turn, wanted.replaces, new_zones)
+  dispatch.review_zones(edit tx, turn, ids)
   saved = zones.load_several(edit tx, ids)
   lapsed = standing_for(old_zones.values()).difference(standing_for(saved))
   Created(Redrawn { zones: saved, lapsed_inspections: lapsed.keys().sorted() })

@@ -8,6 +8,7 @@ import server/row_ids { Id }
 import ../access { Manager, Zones }
 import ../crews
 import ../cutting
+import ../dispatch
 import ../grid { Area, Square }
 import ../inputs { Name }
 import ../routes
@@ -86,10 +87,9 @@ fn share(_: Manager, edit tx: Tx, id: Int, wanted: Share) -> Outcome {
     return :previewed(Shared { parts })
   }
 
-  for i, new_id in zones.replace(edit tx, turn, [id], new_zones) {
-    parts[i].zone_id = Id<Zones>(new_id)
-  }
-
+  new_ids = zones.replace(edit tx, turn, [id], new_zones)
+  dispatch.review_zones(edit tx, turn, new_ids)
+  for i, new_id in new_ids { parts[i].zone_id = Id<Zones>(new_id) }
   :saved(Shared { parts })
 }
 

@@ -1,6 +1,6 @@
 import keys
 import server/scenarios
-import ./scenes { give_zone, hire_crew, lay_out, manager, refusal, server_keys, with_server }
+import ../scenes { give_zone, hire_crew, lay_out, manager, refusal, server_keys, with_server }
 
 with scenarios, Keys, keys.KeyChecks = server_keys()
 

@@ -1,6 +1,6 @@
 import keys
 import server/scenarios
-import ./scenes {
+import ../scenes {
   add_person, give_zone, hire_crew, join, lay_out, log, manager, refusal, server_keys,
   split_columns, with_server,
 }
