@@ -3,18 +3,12 @@
 import sql { Row }
 import server/db { Tx }
 import ./access { Turn }
-import ./hazards { Hazard, Training }
+import ./crews
+import ./hazards { Hazard }
 import ./holders { Holder }
 import ./lookups
 import ./reports
 import ./zones
-
-data Course is Row { crew_id: Int, hazard: Hazard }
-
-pub fn load_training(edit tx: Tx) -> Training {
-  courses = tx.all<Course>("select * from {access.training()}")
-  Set.of(courses.map(course => (course.crew_id, course.hazard)))
-}
 
 data OpenReport is Row { id: Int, hazard: Hazard?, holder: Holder, zone_id: Int }
 
@@ -52,7 +46,7 @@ fn review(
   rows: sql.Rows<OpenReport>,
   successor: Int? = none,
 ) -> Map<Holder, List<Int>> {
-  training = load_training(edit tx)
+  training = crews.load_training(edit tx)
   open = tx.all<OpenReport>("select * from {rows} as open_report")
   their_zones = zones.find_several(edit tx, Set.of(open.map(report => report.zone_id)).keys())
   zone_crews = Map.of(their_zones, zone => (zone.id.value, zone.crew_id))

@@ -11,6 +11,7 @@ import server/http
 import ./access { Role }
 import ./api/accounts
 import ./api/assignment
+import ./api/crews
 import ./api/finishing
 import ./api/handovers
 import ./api/health
@@ -19,10 +20,9 @@ import ./api/progress
 import ./api/redraws
 import ./api/reports
 import ./api/shares
+import ./api/site
 import ./api/zones
-import ./crews
 import ./database
-import ./site
 
 // A route that takes a turn reads nothing about the cleanup before that, so it can't save a
 // decision that rests on what another request has since changed. One that takes no turn may read

@@ -4,6 +4,7 @@ import server/db { Tx }
 import server/http
 import ../access { Manager }
 import ../assignment { Waiting }
+import ../crews
 import ../dispatch
 import ../holders { Holder }
 import ../routes
@@ -24,7 +25,7 @@ fn assign(_: Manager, edit tx: Tx) -> Outcome {
     """)
   crew_ids = tx.all<Int>("select id from {access.crews()}")
   minutes_left = workload.of_crews(edit tx, crew_ids)
-  chosen = assignment.choose_crews(waiting, minutes_left, dispatch.load_training(edit tx))
+  chosen = assignment.choose_crews(waiting, minutes_left, crews.load_training(edit tx))
 
   var outcome = Outcome {}
   for i, report in waiting {

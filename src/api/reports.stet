@@ -74,7 +74,7 @@ fn log_report(_: Worker, edit tx: Tx, new: NewReport) -> Created<Report> {
     else fail error.bad_request("Square {new.x},{new.y} isn't on the site.", code: "square_outside")
 
   zone = zones.find(edit tx, plot.zone_id)
-  holder = holders.choose(new.hazard, Holder {}, zone.crew_id, dispatch.load_training(edit tx))
+  holder = holders.choose(new.hazard, Holder {}, zone.crew_id, crews.load_training(edit tx))
   id = row.required(tx.execute_one<Int>("""
     insert into {turn.reports()} (x, y, kind, hazard, note, minutes, crew_id)
     values ({new.x}, {new.y}, {new.kind}, {new.hazard}, {new.note}, {new.minutes}, {holder.crew_id})
@@ -103,7 +103,7 @@ fn pick_crew(_: Manager, edit tx: Tx, id: Int, choice: crews.Choice) -> Report {
 
   wanted = Holder { crew_id, is_hand_picked: crew_id is not none }
   zone = zones.find(edit tx, report.zone_id)
-  holder = holders.choose(hazard, wanted, zone.crew_id, dispatch.load_training(edit tx))
+  holder = holders.choose(hazard, wanted, zone.crew_id, crews.load_training(edit tx))
   if wanted.is_hand_picked and holder != wanted {
     fail error.conflict(
       "That crew lacks the training for {hazard} hazards.",

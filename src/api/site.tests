@@ -1,7 +1,7 @@
 import keys
 import tasks
 import server/scenarios
-import ./scenes {
+import ../scenes {
   add_person, assign_hazards, hand_over, hire_crew, log, manager, refusal, server_keys, with_server,
 }
 

@@ -1,7 +1,7 @@
 import keys
 import tasks
 import server/scenarios
-import ./scenes { hire_crew, manager, refusal, server_keys, share_zone, three_zones, with_server }
+import ../scenes { hire_crew, manager, refusal, server_keys, share_zone, three_zones, with_server }
 
 with scenarios, Keys, keys.KeyChecks = server_keys()
 
