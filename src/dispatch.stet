@@ -1,28 +1,86 @@
-// Applies the rule in holders.stet to the saved reports. Call this after any change to a zone's
-// crew, to the zones themselves or to a crew's training.
+// Gives the saved reports to crews, by the rules in holders.stet and assignment.stet. No other file
+// decides who has a report.
+import json { Json }
 import sql { Row }
 import server/db { Tx }
 import ./access { Turn }
+import ./assignment { Waiting }
 import ./crews
-import ./hazards { Hazard }
+import ./hazards { Hazard, Training }
 import ./holders { Holder }
 import ./lookups
-import ./reports
+import ./reports { Report }
+import ./workload
 import ./zones
+
+// What holders.stet goes by. It only knows about the zones that it was loaded for.
+data Facts { zone_crews: Map<Int, Int?>, training: Training }
+
+fn load_facts(edit tx: Tx, zone_ids: [Int]) -> Facts {
+  zone_crews = zones.crews_of(edit tx, Set.of(zone_ids).keys())
+  Facts { zone_crews, training: crews.load_training(edit tx) }
+}
+
+fn Facts.choose(self, zone_id: Int, hazard: Hazard?, holder: Holder) -> Holder {
+  holders.choose(hazard, holder, @zone_crews[zone_id], @training)
+}
+
+fn save_holder(edit tx: Tx, turn: Turn, report_ids: [Int], holder: Holder) {
+  tx.execute("""
+    update {turn.reports()} set crew_id = {holder.crew_id}, is_hand_picked = {holder.is_hand_picked}
+    where id {lookups.among(report_ids)}
+    """)
+}
+
+// ## One report
+
+pub fn crew_for_new_report(edit tx: Tx, zone_id: Int, hazard: Hazard?) -> Int? {
+  load_facts(edit tx, [zone_id]).choose(zone_id, hazard, Holder {}).crew_id
+}
+
+// Returns false, and saves nothing, if the crew can't have the report. With no crew this undoes a
+// pick, so the hazard goes where it would if it had just been logged.
+pub fn hand_pick(edit tx: Tx, turn: Turn, report: Report, crew_id: Int?) -> Bool {
+  wanted = Holder { crew_id, is_hand_picked: crew_id is not none }
+  holder = load_facts(edit tx, [report.zone_id]).choose(report.zone_id, report.hazard, wanted)
+  if wanted.is_hand_picked and holder != wanted { return false }
+  save_holder(edit tx, turn, [report.id.value], holder)
+  true
+}
+
+// ## Reviews
 
 data OpenReport is Row { id: Int, hazard: Hazard?, holder: Holder, zone_id: Int }
 
-fn open_reports() -> sql.Rows<OpenReport> {
-  "select * from {reports.with_zones()} as report where status = 'open'"
+fn load_open(edit tx: Tx, wanted: sql.Where<OpenReport>) -> (List<OpenReport>, Facts) {
+  rows: sql.Rows<OpenReport> =
+    "select * from {reports.with_zones()} as report where status = 'open'"
+  open = tx.all<OpenReport>("select * from {rows.where(wanted)} as open_report")
+  facts = load_facts(edit tx, open.map(report => report.zone_id))
+  (open, facts)
 }
 
+// Call this for zones that are new, or whose crew has changed.
 pub fn review_zones(edit tx: Tx, turn: Turn, zone_ids: [Int]) {
-  _ = review(edit tx, turn, open_reports().where("zone_id {lookups.among(zone_ids)}"))
+  review(edit tx, turn, "zone_id {lookups.among(zone_ids)}")
 }
 
-pub fn review_hazards(edit tx: Tx, turn: Turn) {
-  _ = review(edit tx, turn, open_reports().where("hazard is not null"))
+// Call this when a crew's training has changed.
+pub fn review_hazards(edit tx: Tx, turn: Turn) { review(edit tx, turn, "hazard is not null") }
+
+// Moves each of these open reports that the rule now gives to someone else.
+fn review(edit tx: Tx, turn: Turn, wanted: sql.Where<OpenReport>) {
+  (open, facts) = load_open(edit tx, wanted)
+  var moves = Map<Holder, List<Int>>()
+  for report in open {
+    next = facts.choose(report.zone_id, report.hazard, report.holder)
+    if next != report.holder { moves.get_or_insert(next, []).push(report.id) }
+  }
+
+  for holder, ids in moves { save_holder(edit tx, turn, ids, holder) }
 }
+
+// ## Handovers
 
 // The reports that the new crew got, and the hazards that nobody did. Any others went to their
 // zones' crews.
@@ -30,8 +88,16 @@ pub data HandedOver { passed: List<Int> = [], waiting: List<Int> = [] }
 
 // Takes every open report from a crew that has given up its zones.
 pub fn hand_over_reports(edit tx: Tx, turn: Turn, leaving: Int, successor: Int) -> HandedOver {
+  (open, facts) = load_open(edit tx, "crew_id = {leaving}")
+  by_next_holder = open.group_by(report => {
+    zone_crew = facts.zone_crews[report.zone_id]
+    holders.choose_in_handover(report.hazard, report.holder, successor, zone_crew, facts.training)
+  })
+
   var handed = HandedOver {}
-  for holder, ids in review(edit tx, turn, open_reports().where("crew_id = {leaving}"), successor) {
+  for holder, moved in by_next_holder {
+    ids = moved.map(report => report.id)
+    save_holder(edit tx, turn, ids, holder)
     if holder.crew_id == some(successor) { handed.passed.extend(ids) }
     if holder.crew_id is none { handed.waiting.extend(ids) }
   }
@@ -39,37 +105,33 @@ pub fn hand_over_reports(edit tx: Tx, turn: Turn, leaving: Int, successor: Int) 
   handed
 }
 
-// A `successor` takes over from whoever has these reports. Returns those that moved, by new holder.
-fn review(
-  edit tx: Tx,
-  turn: Turn,
-  rows: sql.Rows<OpenReport>,
-  successor: Int? = none,
-) -> Map<Holder, List<Int>> {
-  training = crews.load_training(edit tx)
-  open = tx.all<OpenReport>("select * from {rows} as open_report")
-  their_zones = zones.find_several(edit tx, Set.of(open.map(report => report.zone_id)).keys())
-  zone_crews = Map.of(their_zones, zone => (zone.id.value, zone.crew_id))
+// ## Waiting hazards
 
-  var moves = Map<Holder, List<Int>>()
-  for report in open {
-    zone_crew = zone_crews[report.zone_id]
-    next = if successor is some(crew) {
-      holders.choose_in_handover(report.hazard, report.holder, crew, zone_crew, training)
+pub data Assigned { report_id: Int, crew_id: Int }
+pub data Assignment { assigned: List<Assigned> = [], waiting: List<Int> = [] }
+pub Assignment is Json
+
+pub fn assign_waiting(edit tx: Tx, turn: Turn) -> Assignment {
+  waiting = tx.all<Waiting>("""
+    select id, hazard, minutes from {access.reports()}
+    where status = 'open' and hazard is not null and crew_id is null order by id
+    """)
+  crew_ids = tx.all<Int>("select id from {access.crews()}")
+  minutes_left = workload.of_crews(edit tx, crew_ids)
+  chosen = assignment.choose_crews(waiting, minutes_left, crews.load_training(edit tx))
+
+  var outcome = Assignment {}
+  for i, report in waiting {
+    if chosen[i] is some(crew_id) {
+      outcome.assigned.push(Assigned { report_id: report.id, crew_id })
     } else {
-      holders.choose(report.hazard, report.holder, zone_crew, training)
+      outcome.waiting.push(report.id)
     }
-
-    if next != report.holder { moves.get_or_insert(next, []).push(report.id) }
   }
 
-  for holder, ids in moves { save_holder(edit tx, turn, ids, holder) }
-  moves
-}
+  for crew_id, given in outcome.assigned.group_by(each => each.crew_id) {
+    save_holder(edit tx, turn, given.map(each => each.report_id), Holder { crew_id })
+  }
 
-pub fn save_holder(edit tx: Tx, turn: Turn, report_ids: [Int], holder: Holder) {
-  tx.execute("""
-    update {turn.reports()} set crew_id = {holder.crew_id}, is_hand_picked = {holder.is_hand_picked}
-    where id {lookups.among(report_ids)}
-    """)
+  outcome
 }

@@ -20,8 +20,13 @@ pub fn find(edit tx: Tx, id: Int) -> ZoneRow {
   )
 }
 
-pub fn find_several(edit tx: Tx, ids: [Int]) -> List<ZoneRow> {
+fn find_several(edit tx: Tx, ids: [Int]) -> List<ZoneRow> {
   tx.all<ZoneRow>("select * from {access.zones()} where id {lookups.among(ids)} order by id")
+}
+
+// The crew of each of these zones that exists.
+pub fn crews_of(edit tx: Tx, ids: [Int]) -> Map<Int, Int?> {
+  Map.of(find_several(edit tx, ids), zone => (zone.id.value, zone.crew_id))
 }
 
 pub data NewZone { name: Text, crew_id: Int?, patch: Patch }

@@ -9,7 +9,6 @@ import ../crews
 import ../dispatch
 import ../grid { Coordinate, Square }
 import ../hazards { Hazard }
-import ../holders { Holder }
 import ../inputs { Note, Paging }
 import ../reports { Kind, Report, Status }
 import ../routes
@@ -73,11 +72,10 @@ fn log_report(_: Worker, edit tx: Tx, new: NewReport) -> Created<Report> {
   plot = site.plot_at(edit tx, Square { x: new.x, y: new.y })
     else fail error.bad_request("Square {new.x},{new.y} isn't on the site.", code: "square_outside")
 
-  zone = zones.find(edit tx, plot.zone_id)
-  holder = holders.choose(new.hazard, Holder {}, zone.crew_id, crews.load_training(edit tx))
+  crew_id = dispatch.crew_for_new_report(edit tx, plot.zone_id, new.hazard)
   id = row.required(tx.execute_one<Int>("""
     insert into {turn.reports()} (x, y, kind, hazard, note, minutes, crew_id)
-    values ({new.x}, {new.y}, {new.kind}, {new.hazard}, {new.note}, {new.minutes}, {holder.crew_id})
+    values ({new.x}, {new.y}, {new.kind}, {new.hazard}, {new.note}, {new.minutes}, {crew_id})
     returning id
     """))
 
@@ -90,8 +88,7 @@ fn log_report(_: Worker, edit tx: Tx, new: NewReport) -> Created<Report> {
   Created(find(edit tx, id))
 }
 
-// A null undoes a pick, so the hazard is handed out as if it had just been logged. If there's no
-// pick to undo, it stays where it is.
+// A null undoes a pick. If there's none to undo, the hazard stays where it is.
 fn pick_crew(_: Manager, edit tx: Tx, id: Int, choice: crews.Choice) -> Report {
   turn = access.take_turn(edit tx)
   report = find_open(edit tx, id)
@@ -100,18 +97,13 @@ fn pick_crew(_: Manager, edit tx: Tx, id: Int, choice: crews.Choice) -> Report {
 
   crew_id = choice.checked(edit tx)
   if crew_id is none and not report.is_hand_picked { return report }
-
-  wanted = Holder { crew_id, is_hand_picked: crew_id is not none }
-  zone = zones.find(edit tx, report.zone_id)
-  holder = holders.choose(hazard, wanted, zone.crew_id, crews.load_training(edit tx))
-  if wanted.is_hand_picked and holder != wanted {
+  if not dispatch.hand_pick(edit tx, turn, report, crew_id) {
     fail error.conflict(
       "That crew lacks the training for {hazard} hazards.",
       code: "crew_untrained",
     )
   }
 
-  dispatch.save_holder(edit tx, turn, [id], holder)
   find(edit tx, id)
 }
 
