@@ -20,10 +20,17 @@ pub fn save_training(edit tx: Tx, turn: Turn, crew_id: Int, hazards: [Hazard]) {
   }
 }
 
-// For a crew that a request's body names.
-pub fn check_exists(edit tx: Tx, id: Int) {
-  found = tx.one<Int>("select id from {access.crews()} where id = {id}")
-  error.check(found is not none, "There's no crew {id}.", code: "no_such_crew")
+fn exists(edit tx: Tx, id: Int) -> Bool {
+  tx.one<Int>("select id from {access.crews()} where id = {id}") is not none
+}
+
+// A missing crew gets 404 if the request's path names it, and 400 if its body does.
+pub fn check_in_path(edit tx: Tx, id: Int) {
+  if not exists(edit tx, id) { fail error.not_found() }
+}
+
+pub fn check_in_body(edit tx: Tx, id: Int) {
+  error.check(exists(edit tx, id), "There's no crew {id}.", code: "no_such_crew")
 }
 
 // A body that names a crew, or null for none. The field can't be left out.
@@ -32,6 +39,6 @@ pub Choice is Json
 
 pub fn Choice.checked(self, edit tx: Tx) -> Int? {
   crew_id = error.check_field("crew_id", @crew_id, "is needed, and may be null")
-  if crew_id is some(id) { check_exists(edit tx, id) }
+  if crew_id is some(id) { check_in_body(edit tx, id) }
   crew_id
 }

@@ -2,7 +2,10 @@
 // worked out from its plots, so no redraw can leave it out of date.
 import json { Json }
 import sql { Row }
-import ./grid { Coordinate, Square }
+import server/db { Tx }
+import ./access { Squares }
+import ./grid { Area, Coordinate, Square }
+import ./lookups
 
 // `inspection_id` is the last inspection that passed or failed the square.
 pub data Plot {
@@ -18,6 +21,26 @@ pub Plot is Json { writes_null = true }
 pub Plot is Row
 
 pub fn Plot.square(self) -> Square { Square { x: @x, y: @y } }
+
+// ## Loading
+
+// They come a row at a time, from the top left.
+fn load(edit tx: Tx, wanted: sql.Where<Squares>) -> List<Plot> {
+  tx.all<Plot>("select * from {access.squares().where(wanted)} order by y, x")
+}
+
+pub fn in_zones(edit tx: Tx, zone_ids: [Int]) -> List<Plot> {
+  load(edit tx, "zone_id {lookups.among(zone_ids)}")
+}
+
+// Any part of the area that's off the site is left out.
+pub fn in_area(edit tx: Tx, area: Area) -> List<Plot> { load(edit tx, area.condition<Squares>()) }
+
+pub fn at(edit tx: Tx, square: Square) -> Plot? {
+  load(edit tx, "x = {square.x} and y = {square.y}").first()
+}
+
+// ## What a zone's plots say about it
 
 pub type State = in_progress | finished | approved
 

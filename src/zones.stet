@@ -71,12 +71,6 @@ pub fn replace(edit tx: Tx, turn: Turn, old_ids: [Int], new: [NewZone]) -> List<
   ids
 }
 
-pub fn plots_in(edit tx: Tx, zone_ids: [Int]) -> List<Plot> {
-  tx.all<Plot>(
-    "select * from {access.squares()} where zone_id {lookups.among(zone_ids)} order by y, x"
-  )
-}
-
 // `squares`, `finished` and `approved` are counts, and `inspections` are those that stand.
 pub data Zone {
   id: Id<Zones>,
@@ -107,12 +101,12 @@ fn summarize(zone: ZoneRow, its_plots: [Plot], work: Workload) -> Zone {
 }
 
 pub fn load(edit tx: Tx, id: Int) -> Zone {
-  (zone, its_plots) = (find(edit tx, id), plots_in(edit tx, [id]))
+  (zone, its_plots) = (find(edit tx, id), plots.in_zones(edit tx, [id]))
   summarize(zone, its_plots, workload.of_plots(edit tx, its_plots))
 }
 
 pub fn load_several(edit tx: Tx, ids: [Int]) -> List<Zone> {
-  their_plots = plots_in(edit tx, ids)
+  their_plots = plots.in_zones(edit tx, ids)
   work = workload.of_plots(edit tx, their_plots)
   by_zone = their_plots.group_by(plot => plot.zone_id)
   find_several(edit tx, ids).map(zone => summarize(zone, by_zone[zone.id.value], work))

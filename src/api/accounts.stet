@@ -34,7 +34,7 @@ fn add_account(manager: Manager, edit tx: Tx, new: NewAccount) -> Created<Added>
     (new.role == :lead) == (new.crew_id is not none),
     "A lead has a crew_id, and nobody else does.",
   )
-  if new.crew_id is some(id) { crews.check_exists(edit tx, id) }
+  if new.crew_id is some(id) { crews.check_in_body(edit tx, id) }
 
   Created(row.required(tx.execute_one<Added>("""
     insert into {access.accounts(manager)} (name, role, crew_id)

@@ -65,7 +65,7 @@ data NewTraining is Json { training: List<Hazard> }
 
 fn set_training(_: Manager, edit tx: Tx, id: Int, new: NewTraining) -> Crew {
   turn = access.take_turn(edit tx)
-  _ = error.found(tx.find<Crew>(crews_with_training(), id))
+  crews.check_in_path(edit tx, id)
   crews.save_training(edit tx, turn, id, new.training)
   dispatch.review_hazards(edit tx, turn)
   load(edit tx, id)

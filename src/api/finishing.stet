@@ -4,9 +4,8 @@ import server/db { Tx }
 import server/http
 import ../access { Lead, Reports, Squares }
 import ../grid { Area, Square }
-import ../plots { Plot }
+import ../plots
 import ../routes
-import ../zones
 
 pub fn add_routes(edit router: http.Router<Text>) {
   routes.change(edit router, "POST /squares/finish", finish)
@@ -15,8 +14,7 @@ pub fn add_routes(edit router: http.Router<Text>) {
 // Finishes all of the area, or none of it. A square that's finished already keeps its first crew.
 fn finish(lead: Lead, edit tx: Tx, area: Area) {
   turn = access.take_turn(edit tx)
-  inside = area.condition<Squares>()
-  found = tx.all<Plot>("select * from {access.squares().where(inside)} order by y, x")
+  found = plots.in_area(edit tx, area)
   error.check(
     found.size == area.width * area.height,
     "Part of that area isn't on the site.",
@@ -39,6 +37,7 @@ fn finish(lead: Lead, edit tx: Tx, area: Area) {
     fail error.conflict("Square {at.x},{at.y} still has an open report.", code: "report_open")
   }
 
+  inside = area.condition<Squares>()
   tx.execute(
     "update {turn.squares().where(inside)} set finished_by = {lead.crew_id} where finished_by is null"
   )

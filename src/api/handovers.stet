@@ -19,9 +19,9 @@ data Outcome is Json { zone_ids: List<Int>, report_ids: List<Int>, waiting: List
 
 fn hand_over_work(_: Manager, edit tx: Tx, id: Int, successor: Successor) -> Outcome {
   turn = access.take_turn(edit tx)
-  _ = error.found(tx.one<Int>("select id from {access.crews()} where id = {id}"))
+  crews.check_in_path(edit tx, id)
   error.check(successor.crew_id != id, "A crew can't take over from itself.")
-  crews.check_exists(edit tx, successor.crew_id)
+  crews.check_in_body(edit tx, successor.crew_id)
 
   // The zones go first, since who gets a report depends on its zone's crew.
   zone_ids = tx.execute_all<Int>(

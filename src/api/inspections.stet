@@ -10,6 +10,7 @@ import server/row_ids { Id }
 import ../access { Inspections, Inspector, Turn, Viewer }
 import ../grid { Square }
 import ../inputs { Note, Paging }
+import ../plots
 import ../routes
 import ../zones
 
@@ -80,7 +81,7 @@ fn inspect(inspector: Inspector, edit tx: Tx, id: Int, new: NewInspection) -> Cr
 }
 
 fn approve(edit tx: Tx, turn: Turn, zone_id: Int, inspection: Id<Inspections>) {
-  if zones.plots_in(edit tx, [zone_id]).first_where(plot => plot.finished_by is none)
+  if plots.in_zones(edit tx, [zone_id]).first_where(plot => plot.finished_by is none)
       is some(plot) {
     fail error.conflict("Square {plot.x},{plot.y} isn't finished.", code: "zone_unfinished")
   }
@@ -93,7 +94,7 @@ fn approve(edit tx: Tx, turn: Turn, zone_id: Int, inspection: Id<Inspections>) {
 fn send_back(edit tx: Tx, turn: Turn, zone_id: Int, inspection: Id<Inspections>, redo: Redo?) {
   var failed = turn.squares().where("zone_id = {zone_id}")
   if redo is some(squares) {
-    in_zone = Set.of(zones.plots_in(edit tx, [zone_id]).map(plot => plot.square()))
+    in_zone = Set.of(plots.in_zones(edit tx, [zone_id]).map(plot => plot.square()))
     if squares.first_where(at => not in_zone.has(at)) is some(at) {
       fail error.bad_request("Square {at.x},{at.y} isn't in this zone.", code: "square_outside")
     }

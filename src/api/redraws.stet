@@ -10,6 +10,7 @@ import ../dispatch
 import ../division { Flaw, Outline }
 import ../grid { Area }
 import ../inputs { Name }
+import ../plots
 import ../routes
 import ../zones { NewZone, Zone }
 
@@ -38,7 +39,7 @@ data Redrawn is Json { zones: List<Zone>, lapsed_inspections: List<Int> }
 fn redraw(_: Manager, edit tx: Tx, wanted: Redraw) -> Created<Redrawn> {
   turn = access.take_turn(edit tx)
   old_zones = load_replaced(edit tx, wanted.replaces)
-  ground = Map.of(zones.plots_in(edit tx, wanted.replaces), plot => (plot.square(), plot))
+  ground = Map.of(plots.in_zones(edit tx, wanted.replaces), plot => (plot.square(), plot))
 
   patches = division.divide(
     Set.of(ground.keys()),

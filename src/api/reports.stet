@@ -10,9 +10,9 @@ import ../dispatch
 import ../grid { Coordinate, Square }
 import ../hazards { Hazard }
 import ../inputs { Note, Paging }
+import ../plots
 import ../reports { Kind, Report, Status }
 import ../routes
-import ../site
 import ../zones
 
 pub fn add_routes(edit router: http.Router<Text>) {
@@ -69,7 +69,7 @@ fn log_report(_: Worker, edit tx: Tx, new: NewReport) -> Created<Report> {
   )
 
   turn = access.take_turn(edit tx)
-  plot = site.plot_at(edit tx, Square { x: new.x, y: new.y })
+  plot = plots.at(edit tx, Square { x: new.x, y: new.y })
     else fail error.bad_request("Square {new.x},{new.y} isn't on the site.", code: "square_outside")
 
   crew_id = dispatch.crew_for_new_report(edit tx, plot.zone_id, new.hazard)

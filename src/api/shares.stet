@@ -11,6 +11,7 @@ import ../cutting
 import ../dispatch
 import ../grid { Area, Square }
 import ../inputs { Name }
+import ../plots
 import ../routes
 import ../strips { Spot }
 import ../workload
@@ -62,13 +63,13 @@ fn share(_: Manager, edit tx: Tx, id: Int, wanted: Share) -> Outcome {
   turn = access.take_turn(edit tx)
   _ = zones.find(edit tx, id)
   crew_ids = wanted.parts.map(part => part.crew_id)
-  for crew_id in crew_ids { crews.check_exists(edit tx, crew_id) }
+  for crew_id in crew_ids { crews.check_in_body(edit tx, crew_id) }
 
-  plots = zones.plots_in(edit tx, [id])
-  work = workload.of_plots(edit tx, plots)
+  ground = plots.in_zones(edit tx, [id])
+  work = workload.of_plots(edit tx, ground)
   elsewhere = workload.of_crews(edit tx, crew_ids, except_zone: id)
   patches = cutting.share(
-    plots.map(plot => Spot { square: plot.square(), minutes: work.minutes_without_hazards(plot) }),
+    ground.map(plot => Spot { square: plot.square(), minutes: work.minutes_without_hazards(plot) }),
     crew_ids.map(crew_id => elsewhere[crew_id]),
   )
     else fail error.conflict(
@@ -80,7 +81,7 @@ fn share(_: Manager, edit tx: Tx, id: Int, wanted: Share) -> Outcome {
     NewZone { name: wanted.parts[i].name, crew_id: crew_ids[i], patch: patches[i] }
   })
 
-  minutes_left = Map.of(plots, plot => (plot.square(), work.minutes_left(plot)))
+  minutes_left = Map.of(ground, plot => (plot.square(), work.minutes_left(plot)))
   var parts = new_zones.map(zone => describe(zone, minutes_left))
   if wanted.preview {
     tx.rollback()  // Or it would use up its idempotency key, and a repeat could be out of date.

@@ -26,7 +26,7 @@ fn show_zone(_: Viewer, edit tx: Tx, id: Int) -> Zone { zones.load(edit tx, id) 
 
 fn list_squares(_: Viewer, edit tx: Tx, id: Int) -> All<Plot> {
   _ = zones.find(edit tx, id)
-  All { items: zones.plots_in(edit tx, [id]) }
+  All { items: plots.in_zones(edit tx, [id]) }
 }
 
 fn set_crew(_: Manager, edit tx: Tx, id: Int, choice: crews.Choice) -> Zone {
