@@ -12,12 +12,12 @@ import ./workload { Workload }
 
 pub data ZoneRow is Row { id: Id<Zones>, name: Text, crew_id: Int? }
 
+pub fn no_such_zone(status: u16, id: Int) -> error.Error {
+  error.new(status, "There's no zone {id}. It may have been redrawn.", code: "no_such_zone")
+}
+
 pub fn find(edit tx: Tx, id: Int) -> ZoneRow {
-  tx.find<ZoneRow>(access.zones(), id) else fail error.new(
-    404,
-    "There's no zone {id}. It may have been redrawn.",
-    code: "no_such_zone",
-  )
+  tx.find<ZoneRow>(access.zones(), id) else fail no_such_zone(404, id)
 }
 
 fn find_several(edit tx: Tx, ids: [Int]) -> List<ZoneRow> {
@@ -100,19 +100,24 @@ fn summarize(zone: ZoneRow, its_plots: [Plot], work: Workload) -> Zone {
   }
 }
 
+fn load_details(edit tx: Tx, rows: [ZoneRow]) -> List<Zone> {
+  their_plots = plots.in_zones(edit tx, rows.map(zone => zone.id.value))
+  work = workload.of_plots(edit tx, their_plots)
+  by_zone = their_plots.group_by(plot => plot.zone_id)
+  rows.map(zone => summarize(zone, by_zone[zone.id.value], work))
+}
+
 pub fn load(edit tx: Tx, id: Int) -> Zone {
-  (zone, its_plots) = (find(edit tx, id), plots.in_zones(edit tx, [id]))
-  summarize(zone, its_plots, workload.of_plots(edit tx, its_plots))
+  zone = find(edit tx, id)
+  load_details(edit tx, [zone])[0]
 }
 
 pub fn load_several(edit tx: Tx, ids: [Int]) -> List<Zone> {
-  their_plots = plots.in_zones(edit tx, ids)
-  work = workload.of_plots(edit tx, their_plots)
-  by_zone = their_plots.group_by(plot => plot.zone_id)
-  find_several(edit tx, ids).map(zone => summarize(zone, by_zone[zone.id.value], work))
+  rows = find_several(edit tx, ids)
+  load_details(edit tx, rows)
 }
 
 pub fn load_all(edit tx: Tx) -> List<Zone> {
-  ids = tx.all<Int>("select id from {access.zones()}")
-  load_several(edit tx, ids)
+  rows = tx.all<ZoneRow>("select * from {access.zones()} order by id")
+  load_details(edit tx, rows)
 }

@@ -10,7 +10,7 @@ import ../dispatch
 import ../division { Flaw, Outline }
 import ../grid { Area }
 import ../inputs { Name }
-import ../plots
+import ../plots { Plot }
 import ../routes
 import ../zones { NewZone, Zone }
 
@@ -33,14 +33,19 @@ type ZoneIds = List<Int> where not it.is_empty(), "must name a zone"
 
 data Redraw is Json { replaces: ZoneIds, zones: List<DrawnZone> }
 
-// A lapsed inspection stood for one of the old zones, and stands for none of the new ones.
 data Redrawn is Json { zones: List<Zone>, lapsed_inspections: List<Int> }
 
 fn redraw(_: Manager, edit tx: Tx, wanted: Redraw) -> Created<Redrawn> {
   turn = access.take_turn(edit tx)
-  old_zones = load_replaced(edit tx, wanted.replaces)
-  ground = Map.of(plots.in_zones(edit tx, wanted.replaces), plot => (plot.square(), plot))
+  old_crews = zones.crews_of(edit tx, wanted.replaces)
 
+  // A zone that's gone is a conflict here, since the redraw was drawn on a map that's out of date.
+  if wanted.replaces.first_where(id => not old_crews.has(id)) is some(id) {
+    fail zones.no_such_zone(409, id)
+  }
+
+  old_plots = plots.in_zones(edit tx, wanted.replaces)
+  ground = Map.of(old_plots, plot => (plot.square(), plot))
   patches = division.divide(
     Set.of(ground.keys()),
     wanted.zones.map(zone => zone.outline()),
@@ -51,7 +56,7 @@ fn redraw(_: Manager, edit tx: Tx, wanted: Redraw) -> Created<Redrawn> {
   new_zones = List.filled_by(patches.size, i => {
     squares = patches[i].squares
     crew_id = coverage.choose_crew(
-      covered_by: squares.map(square => old_zones[ground[square].zone_id].crew_id),
+      covered_by: squares.map(square => old_crews[ground[square].zone_id]),
       finished_by: squares.map(square => ground[square].finished_by),
     )
     NewZone { name: wanted.zones[i].name, crew_id, patch: patches[i] }
@@ -60,22 +65,17 @@ fn redraw(_: Manager, edit tx: Tx, wanted: Redraw) -> Created<Redrawn> {
   ids = zones.replace(edit tx, turn, wanted.replaces, new_zones)
   dispatch.review_zones(edit tx, turn, ids)
   saved = zones.load_several(edit tx, ids)
-  lapsed = standing_for(old_zones.values()).difference(standing_for(saved))
-  Created(Redrawn { zones: saved, lapsed_inspections: lapsed.keys().sorted() })
+  Created(Redrawn { zones: saved, lapsed_inspections: lapsed(old_plots, saved) })
 }
 
-// If a zone is gone, the redraw was drawn on a map that's out of date.
-fn load_replaced(edit tx: Tx, ids: [Int]) -> Map<Int, Zone> {
-  found = Map.of(zones.load_several(edit tx, ids), zone => (zone.id.value, copy zone))
-  if ids.first_where(id => not found.has(id)) is some(id) {
-    fail error.conflict("There's no zone {id}. It may have been redrawn.", code: "no_such_zone")
+// The inspections that stood for one of the old zones, and stand for none of the new ones.
+fn lapsed(old_plots: [Plot], new_zones: [Zone]) -> List<Int> {
+  var stood = Set<Int>()
+  for _, old_zone in old_plots.group_by(plot => plot.zone_id) {
+    stood.add_all(plots.standing_inspections(old_zone))
   }
 
-  found
-}
-
-fn standing_for(some_zones: [Zone]) -> Set<Int> {
-  Set.of(some_zones.flat_map(zone => zone.inspections))
+  stood.difference(Set.of(new_zones.flat_map(zone => zone.inspections))).keys().sorted()
 }
 
 fn explain(flaw: Flaw) -> error.Error {
