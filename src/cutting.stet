@@ -94,9 +94,12 @@ pub fn share(ground: [Spot], crews: [Int]) -> List<Patch>? {
   decreases crews.size
 
   claim if result is none { gets_stuck(ground, crews) }
-
-  spec is_sharable = crews.size > 1 or grid.is_patch(squares_of(ground))
   claim if result is some(parts) { parts.size == crews.size }
+
+  // A cut is only allowed if both sides are patches, so two or more crews can be given any ground.
+  // A lone crew's ground isn't checked, and if it were in pieces the part would be just one of
+  // them. That never happens: a request names at least two crews, and each later call gets a side.
+  spec is_sharable = crews.size > 1 or grid.is_patch(squares_of(ground))
   claim if is_sharable and result is some(parts) { follows_best_cuts(parts, ground, crews) }
 
   // Each square of the ground is in exactly one part, and no other square is in any.

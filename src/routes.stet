@@ -72,8 +72,13 @@ pub Strict<W: Caller<Text>, A: record of Input + Fields> is Caller<Text> {
   fn rank(self) -> Int { @caller.rank() }
 }
 
+// The library reads a caller's `given` from the request, and a caller sees nothing else of it.
+// Strict has to see names that no input declares, so it asks for the request itself.
 pub data WholeRequest { request: http.Request }
 
+// WholeRequest has taken the place of W's own `given`, so this reads that as the library would
+// have, a field at a time. Today's callers ask for nothing, but a new one might, such as an id in
+// the path.
 fn read_inputs<A: record of Input>(sent: http.Sent) -> A {
   A { for part<F> => sent.read<F>(part.name) } catch type_parts.Unmet(_) {
     fail error.bad_request("The request's values don't fit together.")
@@ -101,6 +106,8 @@ fn check_no_body(sent: http.Sent) {
 }
 
 // ## What a handler's inputs take
+// A has a part for each of the handler's inputs, and the type F of that part says where it's read
+// from. These loops over the parts run when the program is built, once for each handler.
 
 const takes_body<A: record of Input>: Bool = {
   var found = false
@@ -108,6 +115,8 @@ const takes_body<A: record of Input>: Bool = {
   found
 }
 
+// An input from the query string is a record, with a field for each name. So `list_reports`, which
+// takes a Filter and a Paging, accepts Filter's fields, `after` and `limit`.
 const query_names<A: record of Input + Fields>: List<Text> = {
   var names = List<Text>()
   for _part<F> in A {
@@ -117,7 +126,8 @@ const query_names<A: record of Input + Fields>: List<Text> = {
   names
 }
 
-// The names of a record's fields. Other types have none.
+// The names of a record's fields. It's a trait so that Paging can give its own. `query_names` needs
+// it of every input, even an Int from the path, so the two `every` blocks cover all other types.
 pub trait Fields { const field_names: List<Text> }
 
 // This is inputs.Paging, whose fields are private to the library.

@@ -9,7 +9,7 @@ import ../access { Manager, Zones }
 import ../crews
 import ../cutting
 import ../dispatch
-import ../grid { Area, Square }
+import ../grid { Area, Patch, Square }
 import ../inputs { Name }
 import ../plots
 import ../routes
@@ -35,7 +35,7 @@ data Share is Json { parts: WantedParts, preview: Bool = false }
 data Part {
   zone_id: Id<Zones>? = none,
   name: Text,
-  crew_id: Int?,
+  crew_id: Int,
   bounds: Area,
   squares: Int,
   minutes_left: Int,
@@ -77,16 +77,16 @@ fn share(_: Manager, edit tx: Tx, id: Int, wanted: Share) -> Outcome {
       code: "cannot_cut",
     )
 
-  new_zones = List.filled_by(patches.size, i => {
-    NewZone { name: wanted.parts[i].name, crew_id: crew_ids[i], patch: patches[i] }
-  })
-
   minutes_left = Map.of(ground, plot => (plot.square(), work.minutes_left(plot)))
-  var parts = new_zones.map(zone => describe(zone, minutes_left))
+  var parts = List.filled_by(patches.size, i => describe(wanted.parts[i], patches[i], minutes_left))
   if wanted.preview {
     tx.rollback()  // Or it would use up its idempotency key, and a repeat could be out of date.
     return :previewed(Shared { parts })
   }
+
+  new_zones = List.filled_by(patches.size, i => {
+    NewZone { name: wanted.parts[i].name, crew_id: crew_ids[i], patch: patches[i] }
+  })
 
   new_ids = zones.replace(edit tx, turn, [id], new_zones)
   dispatch.review_zones(edit tx, turn, new_ids)
@@ -94,11 +94,11 @@ fn share(_: Manager, edit tx: Tx, id: Int, wanted: Share) -> Outcome {
   :saved(Shared { parts })
 }
 
-fn describe(zone: NewZone, minutes_left: Map<Square, Int>) -> Part {
-  squares = zone.patch.squares
+fn describe(wanted: WantedPart, patch: Patch, minutes_left: Map<Square, Int>) -> Part {
+  squares = patch.squares
   Part {
-    name: zone.name,
-    crew_id: zone.crew_id,
+    name: wanted.name,
+    crew_id: wanted.crew_id,
     bounds: grid.bounds(squares),
     squares: squares.size,
     minutes_left: squares.sum(square => minutes_left[square]),
