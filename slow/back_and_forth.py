@@ -11,21 +11,10 @@ import sys
 import time
 
 sys.path.append(str(pathlib.Path(__file__).parent.parent / "test"))
-from postgres import sql, start_afresh
-from servers import call, hire, redraw_as_tiles, serving
+from postgres import sql, start_afresh, stop_autovacuum
+from servers import call, hire, lay_out_largest_site, redraw_as_tiles, serving, timed, timings
 
 MOST_SECONDS = 3
-too_slow = []
-
-
-def timed(what, request, *arguments):
-    start = time.monotonic()
-    reply = request(*arguments)
-    seconds = time.monotonic() - start
-    print(f"{seconds:6.2f} s  {what}", flush=True)
-    if seconds > MOST_SECONDS:
-        too_slow.append(what)
-    return reply
 
 
 def there_and_back(zones, side):
@@ -36,7 +25,7 @@ def there_and_back(zones, side):
 for side in [2, 1]:
     start_afresh(f"back_and_forth_{side}")
     with serving(1):
-        zones = there_and_back([call("POST", "/site", {"name": "Meadow", "width": 200, "height": 200})], side)
+        zones = there_and_back([lay_out_largest_site()], side)
         time.sleep(90)
         there_and_back(zones, side)
 
@@ -45,11 +34,10 @@ for side in [2, 1]:
 start_afresh("generic_plans")
 with serving(1, DATABASE_URL=os.environ["DATABASE_URL"] + "&options=-c%20plan_cache_mode%3Dforce_generic_plan"):
     (red, _), (blue, _) = hire("Red", []), hire("Blue", [])
-    site = call("POST", "/site", {"name": "Meadow", "width": 200, "height": 200})
+    site = lay_out_largest_site()
     call("PUT", f"/zones/{site['id']}/crew", {"crew_id": red})
     zones = there_and_back([site], 1)
-    for table in ["zone", "square"]:
-        sql(f"alter table {table} set (autovacuum_enabled = off)")
+    stop_autovacuum("zone", "square")
     sql("vacuum analyze zone, square")
 
     zones = timed("zones of 1 by 1", redraw_as_tiles, zones, 1)
@@ -58,4 +46,5 @@ with serving(1, DATABASE_URL=os.environ["DATABASE_URL"] + "&options=-c%20plan_ca
     timed("handover", call, "POST", f"/crews/{red}/handover", {"crew_id": blue})
     timed("quarters", redraw_as_tiles, zones, 100)
 
+too_slow = [what for what, seconds in timings if seconds > MOST_SECONDS]
 assert not too_slow, too_slow

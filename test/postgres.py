@@ -3,11 +3,23 @@ import os
 import subprocess
 import time
 
+from servers import SIDE
+
 URL = os.environ["DATABASE_URL"]
+
+# A fair request goes over the site a dozen times at most. One that goes over it for each report,
+# zone or square is far above this.
+MOST_ROWS_READ = 50 * SIDE**2
 
 
 def sql(statement):
     return subprocess.check_output(["psql", "-XqAt", URL, "-c", statement], text=True).strip()
+
+
+def stop_autovacuum(*tables):
+    """Their statistics then only change when the script says so."""
+    for table in tables:
+        sql(f"alter table {table} set (autovacuum_enabled = off)")
 
 
 def rows_read():

@@ -6,11 +6,8 @@ stale_statistics.py, this counts the rows that Postgres reads.
 """
 import itertools
 
-from postgres import rows_read, sql, start_afresh
-from servers import call, redraw_as_tiles, serving
-
-# A fair redraw goes over the site a dozen times, and not once for each zone or square.
-MOST_ROWS_READ = 50 * 200**2
+from postgres import MOST_ROWS_READ, rows_read, sql, start_afresh, stop_autovacuum
+from servers import lay_out_largest_site, redraw_as_tiles, serving
 
 # The sides of the zones in the earlier redraws, and what Postgres did in the pause after them.
 EARLIER_SIDES = {"few": [100], "many": [4], "many_then_few": [4, 100]}
@@ -22,9 +19,8 @@ for earlier, pause in itertools.product(EARLIER_SIDES, PAUSES):
     name = f"{earlier}_{pause}"
     start_afresh(name)
     with serving(1):
-        for table in ["zone", "square"]:
-            sql(f"alter table {table} set (autovacuum_enabled = off)")
-        zones = [call("POST", "/site", {"name": "Meadow", "width": 200, "height": 200})]
+        stop_autovacuum("zone", "square")
+        zones = [lay_out_largest_site()]
         for side in EARLIER_SIDES[earlier]:
             zones = redraw_as_tiles(zones, side)
     sql(f"{PAUSES[pause]} zone, square, zone_change")

@@ -8,6 +8,9 @@ import time
 
 MANAGER = "a token for the test scripts"
 PORTS = [int(os.environ["PORT"]) + i for i in range(2)]
+SIDE = 200  # Of the largest site
+
+timings = []  # What `timed` was given, and the seconds that each took
 
 
 def call(method, path, body=None, token=MANAGER, server=0):
@@ -19,6 +22,15 @@ def call(method, path, body=None, token=MANAGER, server=0):
     connection.close()
     assert reply.status < 300, (method, path, reply.status, text)
     return json.loads(text) if text.startswith(b"{") else None
+
+
+def timed(what, request, *arguments, **options):
+    start = time.monotonic()
+    reply = request(*arguments, **options)
+    seconds = time.monotonic() - start
+    print(f"{seconds:6.2f} s  {what}", flush=True)
+    timings.append((what, seconds))
+    return reply
 
 
 def wait_until_up(server):
@@ -36,9 +48,13 @@ def hire(name, training):
     return crew, call("POST", f"/accounts/{lead}/token")["token"]
 
 
+def lay_out_largest_site():
+    return call("POST", "/site", {"name": "Meadow", "width": SIDE, "height": SIDE})
+
+
 def redraw_as_tiles(zones, side):
     """Replaces all the zones of the largest site with square ones, and returns those."""
-    starts = range(0, 200, side)
+    starts = range(0, SIDE, side)
     tiles = [{"name": "Tile", "areas": [{"x": x, "y": y, "width": side, "height": side}]} for y in starts for x in starts]
     return call("POST", "/redraws", {"replaces": [zone["id"] for zone in zones], "zones": tiles})["zones"]
 

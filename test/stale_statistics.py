@@ -3,14 +3,10 @@
 
 It counts the rows that Postgres reads, which unlike the time doesn't depend on the machine.
 """
-from postgres import rows_read, sql, start_afresh
-from servers import call, hire, serving
+from postgres import MOST_ROWS_READ, rows_read, sql, start_afresh, stop_autovacuum
+from servers import SIDE, call, hire, lay_out_largest_site, serving
 
-SIDE = 200
 REPORTS = 300
-
-# A fair request goes over the site a few times. One that goes over it for each report is far above this.
-MOST_ROWS_READ = 50 * SIDE**2
 wasteful = []
 
 
@@ -40,10 +36,9 @@ def morning(analyzed):
     """Postgres last looked at the `analyzed` tables when every report was closed, and before any redraw."""
     start_afresh("old_statistics_on_" + "_".join(analyzed))
     with serving(1):
-        for table in ["zone", "square", "report"]:
-            sql(f"alter table {table} set (autovacuum_enabled = off)")
+        stop_autovacuum("zone", "square", "report")
         (red, _), (blue, blue_lead) = hire("Red", ["gas"]), hire("Blue", ["gas"])
-        zone = call("POST", "/site", {"name": "Meadow", "width": SIDE, "height": SIDE})["id"]
+        zone = lay_out_largest_site()["id"]
         call("PUT", f"/zones/{zone}/crew", {"crew_id": red})
     add_reports(60)
     sql(f"update report set status = 'dismissed', crew_id = null; analyze {', '.join(analyzed)}")
