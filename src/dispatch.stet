@@ -13,18 +13,6 @@ import ./reports { Report }
 import ./workload
 import ./zones
 
-// What holders.stet goes by. It only knows about the zones that it was loaded for.
-data Facts { zone_crews: Map<Int, Int?>, training: Training }
-
-fn load_facts(edit tx: Tx, zone_ids: [Int]) -> Facts {
-  zone_crews = zones.crews_of(edit tx, Set.of(zone_ids).keys())
-  Facts { zone_crews, training: crews.load_training(edit tx) }
-}
-
-fn Facts.choose(self, zone_id: Int, hazard: Hazard?, holder: Holder) -> Holder {
-  holders.choose(hazard, holder, @zone_crews[zone_id], @training)
-}
-
 fn save_holder(edit tx: Tx, turn: Turn, report_ids: [Int], holder: Holder) {
   tx.execute("""
     update {turn.reports()} set crew_id = {holder.crew_id}, is_hand_picked = {holder.is_hand_picked}
@@ -34,15 +22,21 @@ fn save_holder(edit tx: Tx, turn: Turn, report_ids: [Int], holder: Holder) {
 
 // ## One report
 
+// This doesn't share `load_open`'s lookup, since one zone is found faster alone than in a list.
+fn choose_holder(edit tx: Tx, zone_id: Int, hazard: Hazard?, holder: Holder) -> Holder {
+  zone = zones.find(edit tx, zone_id)
+  holders.choose(hazard, holder, zone.crew_id, crews.load_training(edit tx))
+}
+
 pub fn crew_for_new_report(edit tx: Tx, zone_id: Int, hazard: Hazard?) -> Int? {
-  load_facts(edit tx, [zone_id]).choose(zone_id, hazard, Holder {}).crew_id
+  choose_holder(edit tx, zone_id, hazard, Holder {}).crew_id
 }
 
 // Returns false, and saves nothing, if the crew can't have the report. With no crew this undoes a
 // pick, so the hazard goes where it would if it had just been logged.
 pub fn hand_pick(edit tx: Tx, turn: Turn, report: Report, crew_id: Int?) -> Bool {
   wanted = Holder { crew_id, is_hand_picked: crew_id is not none }
-  holder = load_facts(edit tx, [report.zone_id]).choose(report.zone_id, report.hazard, wanted)
+  holder = choose_holder(edit tx, report.zone_id, report.hazard, wanted)
   if wanted.is_hand_picked and holder != wanted { return false }
   save_holder(edit tx, turn, [report.id.value], holder)
   true
@@ -52,12 +46,15 @@ pub fn hand_pick(edit tx: Tx, turn: Turn, report: Report, crew_id: Int?) -> Bool
 
 data OpenReport is Row { id: Int, hazard: Hazard?, holder: Holder, zone_id: Int }
 
-fn load_open(edit tx: Tx, wanted: sql.Where<OpenReport>) -> (List<OpenReport>, Facts) {
+// Some open reports, and what the rule goes by for them.
+data Open { reports: List<OpenReport>, zone_crews: Map<Int, Int?>, training: Training }
+
+fn load_open(edit tx: Tx, wanted: sql.Where<OpenReport>) -> Open {
   rows: sql.Rows<OpenReport> =
     "select * from {reports.with_zones()} as report where status = 'open'"
-  open = tx.all<OpenReport>("select * from {rows.where(wanted)} as open_report")
-  facts = load_facts(edit tx, open.map(report => report.zone_id))
-  (open, facts)
+  found = tx.all<OpenReport>("select * from {rows.where(wanted)} as open_report")
+  zone_crews = zones.crews_of(edit tx, Set.of(found.map(report => report.zone_id)).keys())
+  Open { reports: found, zone_crews, training: crews.load_training(edit tx) }
 }
 
 // Call this for zones that are new, or whose crew has changed.
@@ -70,10 +67,11 @@ pub fn review_hazards(edit tx: Tx, turn: Turn) { review(edit tx, turn, "hazard i
 
 // Moves each of these open reports that the rule now gives to someone else.
 fn review(edit tx: Tx, turn: Turn, wanted: sql.Where<OpenReport>) {
-  (open, facts) = load_open(edit tx, wanted)
+  open = load_open(edit tx, wanted)
   var moves = Map<Holder, List<Int>>()
-  for report in open {
-    next = facts.choose(report.zone_id, report.hazard, report.holder)
+  for report in open.reports {
+    next =
+      holders.choose(report.hazard, report.holder, open.zone_crews[report.zone_id], open.training)
     if next != report.holder { moves.get_or_insert(next, []).push(report.id) }
   }
 
@@ -88,10 +86,10 @@ pub data HandedOver { passed: List<Int> = [], waiting: List<Int> = [] }
 
 // Takes every open report from a crew that has given up its zones.
 pub fn hand_over_reports(edit tx: Tx, turn: Turn, leaving: Int, successor: Int) -> HandedOver {
-  (open, facts) = load_open(edit tx, "crew_id = {leaving}")
-  by_next_holder = open.group_by(report => {
-    zone_crew = facts.zone_crews[report.zone_id]
-    holders.choose_in_handover(report.hazard, report.holder, successor, zone_crew, facts.training)
+  open = load_open(edit tx, "crew_id = {leaving}")
+  by_next_holder = open.reports.group_by(report => {
+    zone_crew = open.zone_crews[report.zone_id]
+    holders.choose_in_handover(report.hazard, report.holder, successor, zone_crew, open.training)
   })
 
   var handed = HandedOver {}
