@@ -19,21 +19,20 @@ None.
 13. A preview or a refusal changes nothing, and a write is refused if it has a query name or a field that its route doesn't take.
 
 ## Other rules
-- A database holds one site. It's a rectangle of up to 200 by 200 squares, and can't be resized. That limit lets any request take in the whole site.
+- A database holds one site. It's a rectangle, and can't be resized. The limit on its size lets any request take in the whole site.
 - A redrawn zone always gets a new id, even if its shape is the same. A request that names an old id is refused, so nobody approves or redraws ground that they haven't seen.
 - A crew covers the squares of the zones that it was given, finished or not. The one with the most squares of a redrawn zone gets it, even with less than half, or without the training for a hazard there.
 - A crew may have any number of zones, and zones' names needn't be unique.
 - A new crew's name has to differ from the others by more than case, spaces at either end or how an accent was typed. Two names can still look alike. Case doesn't follow Turkish rules, so "IŞIK" is accepted beside "Işık", and so is a name that only differs by an invisible character.
 - The areas in a redraw mustn't overlap, even within one zone.
-- Each square keeps its approval when it's joined to unapproved ground. The inspection doesn't stand for the joined zone, but stands again if approved squares become a zone of their own.
+- A pass that lapsed in a join stands again if its approved squares become a zone of their own.
 - A redraw's `lapsed_inspections` only looks at the zones that it replaces, so it can list one that still stands for another zone.
 - A new report makes its square unfinished and unapproved. Clearing or dismissing the report doesn't undo that.
 - Finishing a square again changes nothing, so the first crew keeps the credit.
-- A failed inspection makes the squares that it names unfinished and unapproved, and leaves the others as they were. It stands for any zone that has one of them, until that square is inspected again.
+- A failed inspection makes the squares that it names unfinished and unapproved, and leaves the others as they were.
 - When a hand pick is undone, the hazard goes to its zone's crew if that's trained, and otherwise waits. It doesn't go back to the crew that had it before.
 - An unknown query name, or a body that a write doesn't take, is refused before the path's id or the `Idempotency-Key` is looked up. So it comes before a 404, a 409 and a lead's 403 `not_yours`.
 - A write that takes no body gives 413, and not 400, for one of over 64 KiB, as other routes do. The body of a GET is otherwise ignored.
 - Everyone who's signed in can read the notes on reports and inspections, including the landowner.
 - Crews and accounts are never deleted. Revoking the first account's token doesn't affect ADMIN_TOKEN.
-- A write that has already been received when its token is revoked may still be saved.
 - The server may open two database connections even if SQL_POOL is 1, so that `/healthz` has one.

@@ -1,36 +1,119 @@
 # Cleanup zones
 
-An HTTP service, on Postgres, for cleaning up a festival site. The manager splits and joins zones on a grid, while crew leads log litter, hazards and finished squares. After each redraw, the service moves the reports, gives each zone the crew that covered most of it, and works out which inspections still stand. It can also share a zone evenly among crews, hand out the hazards that are waiting, and pass a crew's work to another when its shift ends. The landowner sees what's cleared and who has the rest. NOTES.md has the open questions and the finer rules.
+This is an HTTP service for cleaning up a festival site, and it keeps its data in Postgres. The site manager divides the ground into zones, and redraws them when some prove dirtier than planned. Crew leads log litter, hazards and finished squares, and inspectors pass or fail each zone. After a redraw, the service moves the reports to their new zones, gives each zone the crew that covered most of it, and works out which inspections still count. The landowner sees what's cleared and who has the rest.
+
+The service can also share a zone evenly among crews, find crews for the hazards that have none, and hand a crew's work over to another when its shift ends. NOTES.md has the finer rules, and AGENTS.md is for programmers.
+
+## The words that it uses
+- The site is a grid of **squares**, and a **zone** is one connected patch of them. A **redraw** replaces some zones with new ones on the same ground.
+- A **report** is a pile of litter or a hazard on one square. It's open until it's cleared or dismissed.
+- Litter goes to its zone's crew, but a crew can only have a hazard that it's trained for. A manager may choose a trained crew for one hazard, which is a **hand pick**. That crew then keeps the hazard through any redraw or change of the zone's crew.
+- A hazard goes to the first of these that's trained for it: a hand-picked crew, the zone's crew, and the crew that already has it. If none is, it **waits** with no crew.
+- A zone is **finished** once all its squares are, and **approved** once they have all passed an inspection.
+- An inspection's verdict is kept on each square, so it outlasts a redraw. It **stands** for a zone if it still counts there. A pass stands for a zone that has a square which it approved, but only while that whole zone is approved. A failure stands for any zone that has a square which it sent back, until that square is inspected again.
 
 ## Running it
-`stet release` builds it into out/. It needs Postgres 14 or later, and makes its own tables.
+You need Postgres 14 or later, with an empty database, in which the service makes its own tables. Set `DATABASE_URL` to that database's address, such as `postgres://user:password@localhost/cleanup`. Then build the service and start it:
 
-    export DATABASE_URL=postgres://…                # an empty database
-    export ADMIN_TOKEN=$(openssl rand -hex 16)      # the first manager's token
-    out/main &                                      # listens on HOST and PORT, or 127.0.0.1:8080
+```sh
+stet release
+export ADMIN_TOKEN=$(openssl rand -hex 16)
+out/main &
+curl -s --retry 30 --retry-delay 1 --retry-connrefused 127.0.0.1:8080/healthz
+```
 
-Lay out a site, give it to a crew, log a hazard, split off the dirty corner, and look:
+The last command prints `ok` once it's ready. It listens on 127.0.0.1:8080, unless you set `HOST` and `PORT`. `ADMIN_TOKEN` is the first manager's token.
 
-    api() { curl -s "127.0.0.1:8080$@" -H "Authorization: Bearer $ADMIN_TOKEN"; echo; }
-    api /site --json '{"name": "Meadow", "width": 6, "height": 4}'
-    api /crews --json '{"name": "Red", "training": ["gas"]}'
-    api /zones/1/crew -X PUT --json '{"crew_id": 1}'
-    api /reports --json '{"x": 1, "y": 1, "kind": "hazard", "hazard": "sharps"}'
-    api /redraws --json '{"replaces": [1], "zones": [
-      {"name": "Main stage", "areas": [{"x": 0, "y": 0, "width": 2, "height": 2}]},
-      {"name": "Camping"}]}'
-    api /progress
+## A first morning
+Run these in the same shell. They need jq, and curl 7.82 or later. `api` calls the service as the manager, unless `TOKEN` is someone else's. Only the replies that matter are shown.
 
-See how the camping field would be shared with a second crew:
+The manager lays out a site, which starts as zone 1, and gives it to the crew Red. Red's lead and the landowner each get an account and a token.
 
-    api /crews --json '{"name": "Blue", "training": ["sharps"]}'
-    api /zones/3/share --json '{"preview": true, "parts": [
-      {"name": "Camping A", "crew_id": 1}, {"name": "Camping B", "crew_id": 2}]}'
+```sh
+api() { curl -s "127.0.0.1:8080$@" -H "Authorization: Bearer ${TOKEN:-$ADMIN_TOKEN}"; echo; }
+api /site --json '{"name": "Meadow", "width": 6, "height": 4}'
+api /crews --json '{"name": "Red", "training": ["gas"]}'
+api /zones/1/crew -X PUT --json '{"crew_id": 1}'
+api /accounts --json '{"name": "Ann", "role": "lead", "crew_id": 1}'
+api /accounts --json '{"name": "Olga", "role": "landowner"}'
+ANN=$(api /accounts/2/token -X POST | jq -r .token)
+OLGA=$(api /accounts/3/token -X POST | jq -r .token)
+```
 
-Add the first crew's lead, and get their token:
+Ann finds an hour's litter and some needles in one corner.
 
-    api /accounts --json '{"name": "Ann", "role": "lead", "crew_id": 1}'
-    api /accounts/2/token -X POST
+```sh
+TOKEN=$ANN api /reports --json '{"x": 0, "y": 0, "kind": "litter", "minutes": 60}'
+TOKEN=$ANN api /reports --json '{"x": 1, "y": 1, "kind": "hazard", "hazard": "sharps"}'
+```
+
+The manager redraws the site, so that the dirty corner doesn't hold up the rest.
+
+```sh
+api /redraws --json '{"replaces": [1], "zones": [
+  {"name": "Main stage", "areas": [{"x": 0, "y": 0, "width": 2, "height": 2}]},
+  {"name": "Camping"}]}' | jq -c '.zones[]'
+api /reports | jq -c '.items[] | {id, kind, zone_id, crew_id}'
+```
+```json
+{"id":2,"name":"Main stage","crew_id":1,"state":"in_progress","squares":4,"finished":0,"approved":0,"minutes_left":90,"inspections":[]}
+{"id":3,"name":"Camping","crew_id":1,"state":"in_progress","squares":20,"finished":0,"approved":0,"minutes_left":100,"inspections":[]}
+{"id":1,"kind":"litter","zone_id":2,"crew_id":1}
+{"id":2,"kind":"hazard","zone_id":2,"crew_id":null}
+```
+
+The redraw made zones 2 and 3, and gave both to Red, which had covered their ground. Both reports are now in Main stage. Red has the litter, but isn't trained for sharps, so that hazard waits.
+
+Red finishes the two areas that make up Camping, and the manager, who may also inspect, passes it.
+
+```sh
+TOKEN=$ANN api /squares/finish --json '{"x": 2, "y": 0, "width": 4, "height": 2}'
+TOKEN=$ANN api /squares/finish --json '{"x": 0, "y": 2, "width": 6, "height": 2}'
+api /zones/3/inspections --json '{"passed": true}'
+```
+
+The landowner looks at the progress.
+
+```sh
+TOKEN=$OLGA api /progress | jq -c 'del(.zones), .zones[]'
+```
+```json
+{"site":"Meadow","squares":24,"finished":20,"approved":20,"minutes_left":90,"hazards_without_crew":1}
+{"id":2,"name":"Main stage","state":"in_progress","crew":"Red","squares":4,"finished":0,"approved":0,"minutes_left":90,"litter_piles":1,"hazards":[{"hazard":"sharps","crew":null,"count":1}]}
+{"id":3,"name":"Camping","state":"approved","crew":"Red","squares":20,"finished":20,"approved":20,"minutes_left":0,"litter_piles":0,"hazards":[]}
+```
+
+Camping is approved, and Main stage still has its litter and a hazard with no crew. The manager adds a crew that's trained for sharps, and has the waiting hazard assigned.
+
+```sh
+api /crews --json '{"name": "Blue", "training": ["sharps"]}'
+api /hazards/assign -X POST
+```
+```json
+{"id":2,"name":"Blue","training":["sharps"],"minutes_left":0}
+{"assigned":[{"report_id":2,"crew_id":2}],"waiting":[]}
+```
+
+A preview shows how Main stage would be shared between the two crews. It saves nothing.
+
+```sh
+api /zones/2/share --json '{"preview": true, "parts": [
+  {"name": "Stage A", "crew_id": 1}, {"name": "Stage B", "crew_id": 2}]}' | jq -c '.parts[]'
+```
+```json
+{"zone_id":null,"name":"Stage A","crew_id":1,"bounds":{"x":0,"y":0,"width":1,"height":2},"squares":2,"minutes_left":70}
+{"zone_id":null,"name":"Stage B","crew_id":2,"bounds":{"x":1,"y":0,"width":1,"height":2},"squares":2,"minutes_left":20}
+```
+
+If the manager joins the two zones again, the 20 squares keep their approval. But the new zone isn't approved as a whole, so inspection 1 doesn't stand for it, and the reply lists that as lapsed.
+
+```sh
+api /redraws --json '{"replaces": [2, 3], "zones": [{"name": "Meadow"}]}' | jq -c '.zones[], del(.zones)'
+```
+```json
+{"id":4,"name":"Meadow","crew_id":1,"state":"in_progress","squares":24,"finished":20,"approved":20,"minutes_left":90,"inspections":[]}
+{"lapsed_inspections":[1]}
+```
 
 ## Routes
 The roles are `manager`, `inspector`, `lead` and `landowner`. Squares are counted from 0. An *area* is `{x, y, width, height}`, whose width and height are 1 if left out.
@@ -58,8 +141,6 @@ The roles are `manager`, `inspector`, `lead` and `landowner`. Squares are counte
 | `GET` and `POST /accounts`, `POST` and `DELETE /accounts/:id/token` | manager | Lists and adds `{name, role, crew_id}`, and issues and revokes tokens |
 | `GET /healthz` | anyone, with no token | 200 `ok`, or 503 if the database doesn't answer within three seconds. Writes that are waiting their turn don't affect it. It ignores its query |
 
-Litter goes to its zone's crew. A hazard goes to the first of these that's trained for it: a hand-picked crew, the zone's crew, and the crew that already has it. Otherwise it waits with no crew.
-
 Zones, crews and the progress show `minutes_left`, in which an unfinished square counts 5. A zone's are its unfinished squares and open reports. A crew's are its zones' unfinished squares, and the open reports that it has anywhere.
 
 Reports, inspections, crews and accounts come in pages of 200, or a lower `?limit=`: pass a reply's `next` as `?after=`.
@@ -78,8 +159,10 @@ A different request under a used key gets 409 `key_reused`. A preview or a refus
 ## When a crew goes home
 Hand its work over, and then clear its training:
 
-    api /crews/1/handover --json '{"crew_id": 2}'
-    api /crews/1/training -X PUT --json '{"training": []}'
+```sh
+api /crews/1/handover --json '{"crew_id": 2}'
+api /crews/1/training -X PUT --json '{"training": []}'
+```
 
 The new crew gets its zones, finished or not, and its open reports anywhere on the site. Hand picks stay hand picks. Other reports in those zones are treated as in any change of a zone's crew. The leaving crew keeps the credit for what it finished and cleared.
 
@@ -94,8 +177,19 @@ A group's load is its side's unfinished squares and open litter, in minutes, plu
 
 **A share can be refused although the zone could be divided.** If some ground has no allowed cut, the reply is 409 `cannot_cut`, and other choices for the earlier cuts aren't tried. Try fewer parts or another order, or draw the zones with `POST /redraws`.
 
+## Speed and limits
+On the largest site, of 200 by 200 squares, a redraw of the whole site takes up to about three seconds, and a share about as long. A handover of 40,000 zones takes about half a second. With 40,000 open reports, each of those can take four or five seconds.
+
+Other writes wait for any of those, or for a preview. If more than a dozen are waiting, most reads wait too. A write that has already been received when its token is revoked may still be saved.
+
+Several copies of the service can share a database, but no other program should write to it. The database's own checks, which are listed below, cover such a program's writes too, but with gaps. It can add a zone outside the site. It can redraw and then change squares, if it runs `set constraints all immediate` in between. And if it races the server, it can leave a report with the wrong crew, unless it's at read committed, which is Postgres's default.
+
+The server won't start on an older database with a zone that's empty or in pieces, a report with the wrong crew or an approval by a failed inspection. Its log names the rule.
+
 ## What's proved, and what isn't
-**Proved,** for the functions that make each decision. Loading the facts that they go by, and saving what they decide, are only tested.
+Some rules are proved for every input, some are checked by the database, and the rest are only tested.
+
+**These rules are proved,** for the functions that make each decision. Loading the facts that they go by, and saving what they decide, are only tested.
 - **Redraws.** Each square of the old zones ends up in exactly one new zone, the one that it was drawn in, and no other square does. Each new zone is one connected patch.
 - **Refused redraws.** A drawing is accepted if it covers the old zones exactly once and each of its zones is one patch. One that's refused really has the flaw that's named. Checking a drawing always ends, and never crashes.
 - **A redrawn zone's crew.** It's the crew whose old zones had the most of its squares. A tie goes to the crew that finished more of them, and then to the older one. The zone only has no crew if none of its squares had one. In a share the manager names the crews instead.
@@ -107,18 +201,14 @@ A group's load is its side's unfinished squares and open litter, in minutes, plu
 
 Changes to the site, its zones, squares, reports, inspections, crews or training take turns, one at a time. It's proved that each waits for its turn before it reads any of those. That the turn keeps other changes out is only tested.
 
-**Checked by the database at every commit,** whichever route writes. These aren't proved, so a route that broke one would fail and save nothing:
+**The database checks these rules at every commit,** whichever route writes. They aren't proved, so a route that broke one would fail and save nothing:
 - The site is laid out with all its squares. Each has one zone that exists, and each zone is one connected patch with at least one square.
 - A zone only gains or loses squares by being replaced. A commit that redraws can't change any square's approval or finished work, or the name or crew of a zone that stays.
 - An approved square is finished, and its inspection passed. A square that isn't approved keeps no inspection that passed. A finished square has no open report.
 - An open hazard's crew has the training. Open litter is with its zone's crew, and so is a hazard that isn't hand-picked, if that crew is trained.
 - No square, report or inspection is deleted, no report is moved, and no inspection is changed.
 
-Another program's writes are checked too, but with gaps. It can add a zone outside the site. It can redraw and then change squares, if it runs `set constraints all immediate` in between. And if it races the server, it can leave a report with the wrong crew, unless it's at read committed, which is Postgres's default.
-
-The server won't start on an older database with a zone that's empty or in pieces, a report with the wrong crew or an approval by a failed inspection. Its log names the rule.
-
-**Only tested:**
+**These rules are only tested:**
 - Requests are read rightly, and replies are right, including `GET /progress`, `lapsed_inspections` and `stands_for`.
 - Minutes are counted rightly, including those that a share or an assignment goes by.
 - A redraw closes no report, and saves each zone with the crew that was chosen. A share saves each part with its named crew.
@@ -130,6 +220,4 @@ The server won't start on an older database with a zone that's empty or in piece
 
 The tests compare the server with a plain model on those, over random mornings. Roles, retries, pages, `/healthz`, requests that race and reads during a redraw have tests of their own. So does the rule that an unknown query name or field is refused and changes nothing, which is tried on every route.
 
-test/full_size.py runs a 200 by 200 site through two copies of the server. There a redraw of the whole site takes up to about three seconds, and a share about as long. A handover of 40,000 zones takes about half a second. With 40,000 open reports, each of those can take four or five seconds. Other writes wait for any of those, or for a preview. If more than a dozen are waiting, most reads wait too.
-
-It's only tested that those times don't depend on what came before. test/stale_statistics.py limits how many rows a request reads on that site when Postgres's statistics are out of date, and test/redraw_histories.py does so for redraws that follow others. slow/back_and_forth.py, which is run by hand, times redraws with real pauses between them. All three need psql.
+The times under "Speed and limits" are only measured, and it's only tested that they don't depend on what came before. AGENTS.md describes the scripts that do so.
